@@ -1,0 +1,59 @@
+import ./scenes { drive, guest, riders, scene }
+
+test "a tip is fixed at boarding, and paid once on delivery" {
+  var atrium = scene([1, 1, 1], [guest("Ada", 1, 3, offer: 9)])
+  drive(edit atrium, :you, [:wait, :wait, :wait, :open(:up), :move(:up), :move(:up)])
+  expect atrium.tips(:you) == 0
+
+  drive(edit atrium, :you, [:open(:up), :open(:up)])
+  expect atrium.fares[0].status == :delivered(Ride { car: :you, boarded: 4 }, 7)
+  expect Car.all.map(car => atrium.tips(car)) == [8, 0, 0]
+}
+
+test "a car can't reverse on a rider, or leave their floor without opening" {
+  var atrium = scene([2, 1, 1], [guest("Ada", 2, 3), guest("Bo", 2, 4)])
+  drive(edit atrium, :you, [:open(:up)])
+  expect atrium.refusal(:you, :move(:down)) == :reversing
+  expect atrium.refusal(:you, :open(:down)) == :reversing
+
+  drive(edit atrium, :you, [:move(:up)])
+  expect atrium.refusal(:you, :move(each(Direction.all))) == :stop_owed
+  expect atrium.refusal(:you, :open(:down)) == :reversing
+}
+
+test "a car can turn around as it lets its last rider off" {
+  var atrium = scene([2, 1, 1], [guest("Ada", 2, 3), guest("Bo", 3, 1)])
+  drive(edit atrium, :you, [:open(:up), :move(:up), :open(:down)])
+  expect riders(atrium, :you) == "Bo" and atrium.heading(:you) == :down
+}
+
+test "a car stays in its shaft" {
+  atrium = scene([1, 8, 4], [])
+  expect atrium.refusal(:you, :move(:down)) == :end_of_shaft
+  expect atrium.refusal(:otis, :move(:up)) == :end_of_shaft
+}
+
+test "guests going the car's way board in order until it's full, and riders get off first" {
+  going_up = [guest("Bo", 2, 3), guest("Cy", 2, 8), guest("Dev", 2, 8), guest("Eli", 2, 8)]
+  later = [guest("Fay", 2, 8), guest("Gus", 3, 8), guest("Hal", 3, 8)]
+  var atrium = scene([2, 2, 1], [guest("Ada", 2, 1)] + going_up + later)
+  drive(edit atrium, :you, [:open(:up)])
+  expect riders(atrium, :you) == "Bo Cy Dev Eli"
+
+  drive(edit atrium, :otis, [:open(:up)])
+  expect riders(atrium, :otis) == "Fay"
+
+  drive(edit atrium, :you, [:move(:up), :open(:up)])
+  expect riders(atrium, :you) == "Cy Dev Eli Gus"
+}
+
+test "a guest can board on turn 60, and nobody can after it" {
+  var atrium = scene([1, 2, 1], [guest("Ada", 1, 2), guest("Bo", 2, 1)])
+  drive(edit atrium, :you, List.filled(59, Action.wait))
+  drive(edit atrium, :you, [:open(:up)])
+  drive(edit atrium, :otis, [:open(:down)])
+  expect riders(atrium, :you) == "Ada" and riders(atrium, :otis) == ""
+
+  drive(edit atrium, :you, [:move(:up), :open(:down)])
+  expect atrium.tips(:you) == 1 and atrium.load(:you) == 0
+}

@@ -1,0 +1,26 @@
+// Helpers that set up positions for the tests.
+import ./atrium { Action, Atrium, Car }
+import ./guests { Floor, Guest, Tip }
+
+pub fn guest(name: Literal, from: Floor, to: Floor, offer: Tip = 5) -> Guest {
+  Guest { name, arrives: 1, from, to, offer }
+}
+
+// The floors are those of You, Otis and Vera.
+pub fn scene(floors: [Floor; 3], waiting: [Guest]) -> Atrium {
+  var atrium = Atrium.new(floors)
+  for each_guest in waiting { atrium.admit(each_guest) }
+  atrium
+}
+
+// Takes a turn for each action, while the other cars stand still.
+pub fn drive(edit atrium: Atrium, car: Car, actions: [Action]) {
+  for action in actions {
+    atrium.act(car, action)
+    atrium.end_turn()
+  }
+}
+
+pub fn riders(atrium: Atrium, car: Car) -> Text {
+  atrium.fares.filter(fare => fare.rides(car)).map(fare => "{fare.guest.name}").join(" ")
+}
