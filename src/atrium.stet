@@ -37,6 +37,53 @@ pub type Atrium {
   pub readonly floors: [Floor; 3],
   pub readonly fares: List<Fare>,
 }
+  claim every car: Car { @fares.count(fare => fare.rides(car)) <= 4 }
+  claim every fare in @fares { is_in_sequence(fare, @turn) and is_en_route(fare, @floors) }
+  claim every a in @fares {
+    every b in @fares { agree_on_direction(a, b) }
+  }
+  claim every method {
+    @fares.size >= (old @fares).size and every i in 0..(old @fares).size {
+      is_next((old @fares)[i], @fares[i], old @floors, @floors)
+    }
+  }
+
+// A guest arrives, boards by the bell and is delivered in that order, and none of it is in the
+// future.
+spec fn is_in_sequence(fare: Fare, now: Turn) -> Bool {
+  match fare.status {
+    :waiting => fare.guest.arrives <= now
+    :riding(ride) => fare.guest.arrives <= ride.boarded <= min(now, bell)
+    :delivered(ride, at) => fare.guest.arrives <= ride.boarded <= min(at, bell) and at <= now
+  }
+}
+
+// A rider is always between the floor where they got on and the one that they want.
+spec fn is_en_route(fare: Fare, floors: [Floor; 3]) -> Bool {
+  :riding(ride) = fare.status else return true
+  here = floors[Int(ride.car)]
+  fare.guest.from <= here <= fare.guest.to or fare.guest.to <= here <= fare.guest.from
+}
+
+spec fn agree_on_direction(a: Fare, b: Fare) -> Bool {
+  :riding(ride) = a.status else return true
+  not b.rides(ride.car) or a.guest.direction() == b.guest.direction()
+}
+
+// Says what one change may do to a guest. They board only a car that's at their floor, stay in
+// that car, never get farther from where they're going, and get off only there, for good.
+spec fn is_next(was: Fare, now: Fare, old_floors: [Floor; 3], floors: [Floor; 3]) -> Bool {
+  guest = was.guest
+  now.guest == guest and match (was.status, now.status) {
+    (:waiting, :waiting) => true
+    (:waiting, :riding(ride)) => floors[Int(ride.car)] == guest.from
+    (:riding(ride), :riding(same)) => same == ride
+      and (floors[Int(ride.car)] - guest.to).abs() <= (old_floors[Int(ride.car)] - guest.to).abs()
+    (:riding(ride), :delivered(same, _)) => same == ride and floors[Int(ride.car)] == guest.to
+    (:delivered(_, _), _) => now.status == was.status
+    else => false
+  }
+}
 
 pub fn Atrium.new(floors: [Floor; 3]) -> Atrium { Atrium { turn: 1, floors, fares: [] } }
 
@@ -58,6 +105,14 @@ pub fn Atrium.heading(self, car: Car) -> Direction? {
 }
 
 pub fn Atrium.refusal(self, car: Car, action: Action) -> Refusal? {
+  // A move is allowed exactly when it stays in the shaft and brings every rider closer.
+  claim if action is :move(direction) {
+    (result is none)
+      == (1 <= @floor(car) + direction.step <= 8 and every fare in @fares {
+        if fare.rides(car) { (fare.guest.to - @floor(car)) * direction.step > 0 }
+      })
+  }
+
   match action {
     :move(_) if @owes_stop(car) => :stop_owed
     :move(direction) | :open(direction)
@@ -80,31 +135,77 @@ pub fn Atrium.act(edit self, car: Car, action: Action) {
   match action {
     :move(direction) => @floors[Int(car)] += direction.step
     :open(direction) => {
-      @let_off(car)
-      if @is_boarding() { @take_on(car, direction) }
+      here = Stop { car, floor: @floor(car), turn: @turn }
+      let_off(edit @fares, here)
+      if @is_boarding() { take_on(edit @fares, here, direction) }
     }
     :wait => {}
   }
 }
 
-fn Atrium.let_off(edit self, car: Car) {
-  floor = @floor(car)
-  for edit fare in @fares {
-    if fare.status is :riding(ride) and ride.car == car and fare.guest.to == floor {
-      fare.status = :delivered(ride, @turn)
+data Stop { car: Car, floor: Floor, turn: Turn }
+
+fn let_off(edit fares: List<Fare>, stop: Stop) {
+  claim fares == (old fares).map(fare => after_stop(fare, stop))
+
+  for edit fare in fares { fare = after_stop(fare, stop) }
+}
+
+fn after_stop(fare: Fare, stop: Stop) -> Fare {
+  if fare.status is :riding(ride) and ride.car == stop.car and fare.guest.to == stop.floor {
+    Fare { ..fare, status: :delivered(ride, stop.turn) }
+  } else {
+    fare
+  }
+}
+
+fn take_on(edit fares: List<Fare>, stop: Stop, direction: Direction) {
+  claim fares.size == (old fares).size
+  claim every i in 0..fares.size { may_board((old fares)[i], fares[i], stop, direction) }
+  claim every car: Car {
+    load_of(fares, car) <= max(load_of(old fares, car), if car == stop.car { capacity } else { 0 })
+  }
+
+  spec before = fares
+  var room = capacity - fares.count(fare => fare.rides(stop.car))
+  for at in 0..fares.size {
+    invariant fares.size == before.size
+    invariant every i in 0..fares.size { may_board(before[i], fares[i], stop, direction) }
+    invariant room == capacity - load_of(fares, stop.car)
+    invariant every car: Car {
+      load_of(fares, car) <= max(load_of(before, car), if car == stop.car { capacity } else { 0 })
+    }
+
+    if room > 0 and fares[at].waits_at(stop.floor, direction) {
+      fares[at].status = :riding(Ride { car: stop.car, boarded: stop.turn })
+      room -= 1
     }
   }
 }
 
-fn Atrium.take_on(edit self, car: Car, direction: Direction) {
-  floor = @floor(car)
-  var room = capacity - @load(car)
-  for edit fare in @fares {
-    if room > 0 and fare.waits_at(floor, direction) {
-      fare.status = :riding(Ride { car, boarded: @turn })
-      room -= 1
-    }
-  }
+spec fn load_of(fares: [Fare], car: Car) -> Int { fares.count(fare => fare.rides(car)) }
+
+spec fn may_board(was: Fare, now: Fare, stop: Stop, direction: Direction) -> Bool {
+  boarded = Fare { ..was, status: :riding(Ride { car: stop.car, boarded: stop.turn }) }
+  now == was or (was.waits_at(stop.floor, direction) and now == boarded)
+}
+
+// Returns the action that does right by the car's riders and goes after nobody else.
+pub fn Atrium.duty(self, car: Car) -> Action {
+  claim @refusal(car, result) is none
+  claim (result == :wait) == (@load(car) == 0)
+
+  if @owes_stop(car) { return :open(@door_direction(car)) }
+  if @heading(car) is some(direction) { :move(direction) } else { :wait }
+}
+
+// Returns the direction to open the doors for when the operator has no preference. That's the
+// riders' way, or else the way of whoever has waited longest here.
+pub fn Atrium.door_direction(self, car: Car) -> Direction {
+  claim @refusal(car, :open(result)) is none
+
+  first = @fares.first_where(fare => fare.status is :waiting and fare.guest.from == @floor(car))
+  @heading(car) else first.map(fare => fare.guest.direction()) else :up
 }
 
 pub fn Atrium.end_turn(edit self) { @turn += 1 }

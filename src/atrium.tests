@@ -57,3 +57,15 @@ test "a guest can board on turn 60, and nobody can after it" {
   drive(edit atrium, :you, [:move(:up), :open(:down)])
   expect atrium.tips(:you) == 1 and atrium.load(:you) == 0
 }
+
+test "a car's duty is to carry its riders on, let them off and then rest" {
+  var atrium = scene([2, 1, 1], [guest("Ada", 2, 1), guest("Bo", 2, 5)])
+  expect atrium.duty(:you) == :wait
+  expect atrium.door_direction(:you) == :down
+
+  drive(edit atrium, :you, [:open(:down)])
+  expect atrium.duty(:you) == :move(:down)
+
+  drive(edit atrium, :you, [:move(:down)])
+  expect atrium.duty(:you) == :open(:up)
+}
