@@ -104,14 +104,22 @@ pub fn Atrium.heading(self, car: Car) -> Direction? {
   rider.guest.direction()
 }
 
-pub fn Atrium.refusal(self, car: Car, action: Action) -> Refusal? {
-  // A move is allowed exactly when it stays in the shaft and brings every rider closer.
-  claim if action is :move(direction) {
-    (result is none)
-      == (1 <= @floor(car) + direction.step <= 8 and every fare in @fares {
-        if fare.rides(car) { (fare.guest.to - @floor(car)) * direction.step > 0 }
-      })
+// A car may move if that brings every rider closer, and open if it turns no rider around.
+pub spec fn Atrium.allows(self, car: Car, action: Action) -> Bool {
+  here = @floor(car)
+  match action {
+    :move(direction) => 1 <= here + direction.step <= 8 and every fare in @fares {
+      if fare.rides(car) { (fare.guest.to - here) * direction.step > 0 }
+    }
+    :open(direction) => every fare in @fares {
+      if fare.rides(car) { (fare.guest.to - here) * direction.step >= 0 }
+    }
+    :wait => true
   }
+}
+
+pub fn Atrium.refusal(self, car: Car, action: Action) -> Refusal? {
+  claim (result is none) == @allows(car, action)
 
   match action {
     :move(_) if @owes_stop(car) => :stop_owed
@@ -124,13 +132,23 @@ pub fn Atrium.refusal(self, car: Car, action: Action) -> Refusal? {
 
 pub fn Atrium.admit(edit self, guest: Guest) {
   require guest.arrives <= @turn
+  claim @fares == old @fares + [Fare { guest, status: :waiting }]
+  claim @turn == old @turn and @floors == old @floors
 
   @fares.push(Fare { guest, status: :waiting })
 }
 
 // This is the only way for a car to move, or for a guest to get on or off.
 pub fn Atrium.act(edit self, car: Car, action: Action) {
-  require @refusal(car, action) is none
+  proved require @allows(car, action)
+  claim @turn == old @turn and @fares.size == (old @fares).size
+
+  // One car's action does nothing to another car, or to its riders.
+  claim every other: Car { other == car or @floor(other) == (old self).floor(other) }
+  claim every i in 0..@fares.size {
+    was = (old @fares)[i]
+    @fares[i] == was or was.rides(car) or (was.status is :waiting and @fares[i].rides(car))
+  }
 
   match action {
     :move(direction) => @floors[Int(car)] += direction.step
@@ -192,7 +210,7 @@ spec fn may_board(was: Fare, now: Fare, stop: Stop, direction: Direction) -> Boo
 
 // Returns the action that does right by the car's riders and goes after nobody else.
 pub fn Atrium.duty(self, car: Car) -> Action {
-  claim @refusal(car, result) is none
+  claim @allows(car, result)
   claim (result == :wait) == (@load(car) == 0)
 
   if @owes_stop(car) { return :open(@door_direction(car)) }
@@ -202,13 +220,29 @@ pub fn Atrium.duty(self, car: Car) -> Action {
 // Returns the direction to open the doors for when the operator has no preference. That's the
 // riders' way, or else the way of whoever has waited longest here.
 pub fn Atrium.door_direction(self, car: Car) -> Direction {
-  claim @refusal(car, :open(result)) is none
+  claim @allows(car, :open(result))
 
   first = @fares.first_where(fare => fare.status is :waiting and fare.guest.from == @floor(car))
   @heading(car) else first.map(fare => fare.guest.direction()) else :up
 }
 
 pub fn Atrium.end_turn(edit self) { @turn += 1 }
+
+// Returns the order in which guests choose among cars that open together: the emptiest first, and
+// then the one that has earned least.
+pub fn Atrium.pick_order(self) -> List<Car> { Car.all.sorted_by(car => (@load(car), @tips(car))) }
+
+// Plays a turn in which all three operators act at once.
+pub fn Atrium.play_turn(edit self, actions: [Action; 3]) {
+  proved require every car: Car { @allows(car, actions[Int(car)]) }
+  claim @turn == old @turn + 1 and @fares.size == (old @fares).size
+
+  [first, second, third] = @pick_order() else panic("there are three cars")
+  @act(first, actions[Int(first)])
+  @act(second, actions[Int(second)])
+  @act(third, actions[Int(third)])
+  @end_turn()
+}
 
 // A tip is fixed when the guest boards, and paid when they're delivered.
 pub fn Atrium.tips(self, car: Car) -> Int {

@@ -69,3 +69,24 @@ test "a car's duty is to carry its riders on, let them off and then rest" {
   drive(edit atrium, :you, [:move(:down)])
   expect atrium.duty(:you) == :open(:up)
 }
+
+test "when all three cars open together, guests overflow from one to the next" {
+  crowd = List.filled(9, guest("Ada", 1, 5))
+  var atrium = scene([1, 1, 1], crowd)
+  atrium.play_turn([:open(:up), :open(:up), :open(:up)])
+  expect Car.all.map(car => atrium.load(car)) == [4, 4, 1]
+}
+
+test "the emptier car has first pick" {
+  var atrium = scene([1, 2, 8], [guest("Ada", 1, 5), guest("Bo", 2, 5)])
+  drive(edit atrium, :you, [:open(:up), :move(:up)])
+  atrium.play_turn([:open(:up), :open(:up), :wait])
+  expect riders(atrium, :you) == "Ada" and riders(atrium, :otis) == "Bo"
+}
+
+test "of two equally full cars, the one that has earned less has first pick" {
+  var atrium = scene([1, 8, 2], [guest("Ada", 1, 2), guest("Bo", 2, 5)])
+  drive(edit atrium, :you, [:open(:up), :move(:up), :open(:down)])
+  atrium.play_turn([:open(:up), :wait, :open(:up)])
+  expect riders(atrium, :you) == "" and riders(atrium, :vera) == "Bo"
+}

@@ -16,6 +16,7 @@ pub fn scene(floors: [Floor; 3], waiting: [Guest]) -> Atrium {
 // Takes a turn for each action, while the other cars stand still.
 pub fn drive(edit atrium: Atrium, car: Car, actions: [Action]) {
   for action in actions {
+    expect atrium.refusal(car, action) is none
     atrium.act(car, action)
     atrium.end_turn()
   }
