@@ -1,0 +1,44 @@
+import ./scenes { drive, guest, riders, scene }
+
+test "a rival takes the good fare and leaves the awkward one" {
+  atrium = scene([8, 4, 8], [guest("Ada", 5, 8, offer: 2), guest("Bo", 3, 2, offer: 7)])
+  expect choose(atrium, :otis, each(Style.all)) == :move(:down)
+}
+
+test "the steady rival takes a poor fare when there's no other, and the snatcher won't" {
+  atrium = scene([8, 4, 8], [guest("Ada", 3, 8, offer: 2)])
+  expect choose(atrium, :otis, :steady) == :move(:down)
+  expect choose(atrium, :otis, :snatcher) == :wait
+}
+
+test "a rival races for a guest only when the player is committed the other way" {
+  prize = guest("Ada", 6, 7, offer: 12)
+  fallback = guest("Bo", 2, 1, offer: 6)
+
+  var passing = scene([5, 4, 1], [guest("Cy", 5, 8), guest("Dev", 1, 2), prize, fallback])
+  drive(edit passing, :you, [:open(:up)])
+  expect choose(passing, :otis, :steady) == :move(:down)
+
+  var leaving = scene([5, 4, 1], [guest("Cy", 5, 1), guest("Dev", 1, 2), prize, fallback])
+  drive(edit leaving, :you, [:open(:down)])
+  expect choose(leaving, :otis, :steady) == :move(:up)
+}
+
+test "the snatcher passes up a better tip to beat the player to a guest" {
+  var atrium = scene([8, 8, 4], [guest("Ada", 5, 7, offer: 6), guest("Bo", 3, 1, offer: 7)])
+  expect choose(atrium, :vera, :steady) == :move(:down)
+  expect choose(atrium, :vera, :snatcher) == :move(:up)
+}
+
+test "a rival plans a sweep that collects several guests" {
+  var atrium =
+    scene([8, 2, 8], [guest("Ada", 3, 5), guest("Bo", 1, 5, offer: 9), guest("Cy", 2, 5)])
+  for _ in 0..7 { drive(edit atrium, :otis, [choose(atrium, :otis, :steady)]) }
+  expect riders(atrium, :otis) == "Ada Bo Cy"
+}
+
+test "an idle rival heads for the middle, and rests there" {
+  atrium = scene([1, 8, 4], [])
+  expect choose(atrium, :otis, :steady) == :move(:down)
+  expect choose(atrium, :vera, :snatcher) == :wait
+}
