@@ -1,0 +1,92 @@
+// A whole shift. Only this module holds the guests who are yet to arrive.
+import ./atrium { Action, Atrium, Car }
+import ./guests { Floor, Guest }
+import ./rivals
+
+const starting_floors: [Floor; 3] = [4, 1, 8]
+
+// The first guests of `roster` have appeared, and are the atrium's fares. The others are yet to
+// arrive.
+pub type Shift { pub readonly atrium: Atrium, roster: List<Guest> }
+  claim is_in_order(@roster) and has_admitted(@atrium, @roster) and is_up_to_date(@atrium, @roster)
+  claim every method { @roster == old @roster }
+
+spec fn is_in_order(roster: [Guest]) -> Bool {
+  every j in 0..roster.size {
+    every i in 0..j { roster[i].arrives <= roster[j].arrives }
+  }
+}
+
+spec fn has_admitted(atrium: Atrium, roster: [Guest]) -> Bool {
+  atrium.fares.size <= roster.size and every i, fare in atrium.fares { fare.guest == roster[i] }
+}
+
+spec fn is_up_to_date(atrium: Atrium, roster: [Guest]) -> Bool {
+  every i in atrium.fares.size..roster.size { roster[i].arrives > atrium.turn }
+}
+
+pub fn Shift.new(guests: [Guest]) -> Shift {
+  claim is_permutation(result.roster, guests)
+
+  roster = guests.sorted_by(guest => guest.arrives)
+  var atrium = Atrium.new(starting_floors)
+  admit_arrivals(edit atrium, roster)
+  Shift { atrium, roster }
+}
+
+// Plays one turn, or fails with a Refusal if the player's action is against the rules.
+pub fn Shift.play(edit self, action: Action) {
+  claim succeeds == (old @atrium).allows(:you, action)
+  claim if fails { identical(self, old self) }
+
+  // The turn comes out as it would if no other guest were ever to arrive.
+  claim if succeeds { extends(@atrium, after_turn(old @atrium, action)) }
+
+  if @atrium.refusal(:you, action) is some(refusal) { fail refusal }
+  @atrium = after_turn(@atrium, action)
+  admit_arrivals(edit @atrium, @roster)
+}
+
+// The rivals choose without seeing the player's action, as the player does without seeing theirs.
+fn after_turn(atrium: Atrium, action: Action) -> Atrium {
+  proved require atrium.allows(:you, action)
+  claim result.turn == atrium.turn + 1 and result.fares.size == atrium.fares.size
+  claim every i, fare in result.fares { fare.guest == atrium.fares[i].guest }
+
+  otis = rivals.choose(atrium, :otis, :steady)
+  vera = rivals.choose(atrium, :vera, :snatcher)
+  var next = copy atrium
+  next.play_turn([action, otis, vera])
+  next
+}
+
+fn admit_arrivals(edit atrium: Atrium, roster: [Guest]) {
+  proved require is_in_order(roster) and has_admitted(atrium, roster)
+  claim has_admitted(atrium, roster) and is_up_to_date(atrium, roster)
+  claim extends(atrium, old atrium)
+
+  while roster.get(atrium.fares.size) is some(guest) and guest.arrives <= atrium.turn {
+    atrium.admit(guest)
+  }
+}
+
+// Says whether two atriums differ only by newcomers, who are all waiting.
+spec fn extends(atrium: Atrium, base: Atrium) -> Bool {
+  atrium.turn == base.turn
+    and atrium.floors == base.floors
+    and atrium.fares.size >= base.fares.size
+    and every i, fare in atrium.fares {
+      if i < base.fares.size { fare == base.fares[i] } else { fare.status is :waiting }
+    }
+}
+
+// A shift ends when every car is empty and there's nobody left who could board.
+pub fn Shift.is_over(self) -> Bool {
+  claim if result {
+    every fare in @atrium.fares { fare.status is not :riding(_) }
+  }
+
+  is_anyone_left =
+    @atrium.fares.size < @roster.size or @atrium.fares.any(fare => fare.status is :waiting)
+  Car.all.all(car => @atrium.load(car) == 0) and not (is_anyone_left and @atrium.is_boarding())
+}

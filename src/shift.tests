@@ -1,0 +1,67 @@
+import random
+import ./guests
+import ./scenes { guest }
+
+const actions: List<Action> = [:move(:up), :move(:down), :open(:up), :open(:down), :wait]
+
+test "a guest appears on their turn, and no sooner" {
+  var shift = Shift.new([Guest { ..guest("Bo", 2, 3), arrives: 3 }, guest("Ada", 1, 2)])
+  for expected in [1, 1, 2] {
+    expect shift.atrium.fares.size == expected
+    shift.play(:wait)
+  }
+}
+
+test "a refused move doesn't use up the turn" {
+  var shift = Shift.new([guest("Ada", 4, 5)])
+  shift.play(:open(:up))
+  before = shift.atrium
+  expect shift.play(:move(:down)) fails :reversing
+  expect shift.atrium == before
+}
+
+test "a shift ends as soon as its last guest is delivered" {
+  expect Shift.new([]).is_over()
+
+  var shift = Shift.new([guest("Ada", 4, 5)])
+  for action in [Action.open(:up), :move(:up), :open(:up)] {
+    expect not shift.is_over()
+    shift.play(action)
+  }
+
+  expect shift.is_over() and shift.atrium.tips(:you) == 5
+}
+
+test "a shift ends at the bell if nobody reaches the last guest" {
+  var shift = Shift.new([Guest { ..guest("Ada", 1, 8, offer: 1), arrives: 59 }])
+  while not shift.is_over() { shift.play(:wait) }
+  expect shift.atrium.turn == 61 and shift.atrium.fares[0].status == :waiting
+}
+
+test "the rivals play alike whoever is still to come" {
+  seed = each(0..3)
+  early = guests.stream(seed).filter(guest => guest.arrives <= 20)
+  rush = List.filled(4, Guest { ..guest("Ada", 8, 7, offer: 15), arrives: 21 })
+  var quiet = Shift.new(early), busy = Shift.new(early + rush)
+  for _ in 0..20 {
+    quiet.play(:wait)
+    busy.play(:wait)
+    expect busy.atrium.floors == quiet.atrium.floors
+    expect busy.atrium.fares[..quiet.atrium.fares.size] == quiet.atrium.fares
+  }
+}
+
+// The longest run after the bell is seven floors, with four stops.
+test "after random play, every rider is home within 11 turns of the bell" {
+  seed = each(0..5)
+  var shift = Shift.new(guests.stream(seed)), rng = random.new(seed)
+  while not shift.is_over() {
+    tried = actions[rng.below(actions.size)]
+    shift.play(if shift.atrium.is_boarding() { tried } else { shift.atrium.duty(:you) }) catch _ {}
+    expect shift.atrium.turn <= 61 + 11
+  }
+
+  expect shift.atrium.fares.map(fare => fare.guest) == guests.stream(seed)
+  expect shift.atrium.tips(:otis) > shift.atrium.tips(:you)
+  expect shift.atrium.tips(:vera) > shift.atrium.tips(:you)
+}
