@@ -1,0 +1,62 @@
+// Draws the three shafts, with the guests who are waiting beside them.
+import ./atrium { Atrium, Car, Fare, bell, capacity }
+import ./guests { Direction, Floor, lobby, top_floor }
+
+// A longer queue goes on to more lines, so that the picture fits in 80 columns.
+const guests_per_line = 3
+
+const cable = "   :    "
+const empty_shaft = "        "
+
+table arrow(direction: Direction?) -> Str {
+  some(:up)   => "^"
+  some(:down) => "v"
+  none        => " "
+}
+
+pub fn draw(atrium: Atrium) -> Text {
+  clock = if atrium.is_boarding() { "Turn {atrium.turn} of {bell}" } else { "After the bell" }
+  scores = Car.all.map(car => "{car.operator} ${atrium.tips(car)}".pad_end(8))
+  var lines: List<Text> = [clock, "    {scores.join("   ")}   Waiting"]
+  for floor in reverse lobby..=top_floor { lines.append(draw_floor(atrium, floor)) }
+  lines.map(line => "{line.trim_end()}").join("\n")
+}
+
+fn draw_floor(atrium: Atrium, floor: Floor) -> List<Text> {
+  queue = atrium.fares
+    .filter(fare => fare.status is :waiting and fare.guest.from == floor)
+    .map(fare => draw_guest(atrium, fare))
+  shafts = Car.all.map(car => {
+    if atrium.floor(car) == floor { draw_car(atrium, car) } else { draw_gap(atrium, car, floor) }
+  })
+
+  var lines: List<Text> = ["{floor} | {shafts.join(" | ")} | "]
+  for at, guest in queue {
+    if at > 0 and at % guests_per_line == 0 {
+      lines.push("  | {Car.all.map(car => draw_gap(atrium, car, floor)).join(" | ")} | ")
+    }
+
+    lines[lines.size - 1].add(guest.pad_end(12))
+  }
+
+  lines
+}
+
+// A car hangs from its cable, so the shaft below it is empty.
+fn draw_gap(atrium: Atrium, car: Car, floor: Floor) -> Text {
+  if floor > atrium.floor(car) { cable } else { empty_shaft }
+}
+
+// Shows the floor that each rider wants, nearest first, and a dot for each free place.
+fn draw_car(atrium: Atrium, car: Car) -> Text {
+  stops = atrium.fares
+    .filter(fare => fare.rides(car))
+    .map(fare => fare.guest.to)
+    .sorted_by(stop => (stop - atrium.floor(car)).abs())
+  "[{arrow(atrium.heading(car))} {stops.map(stop => "{stop}").join("").pad_end(capacity, '.')}]"
+}
+
+fn draw_guest(atrium: Atrium, fare: Fare) -> Text {
+  guest = fare.guest
+  "{guest.name} {arrow(guest.direction())}{guest.to} ${guest.tip(atrium.turn)}"
+}

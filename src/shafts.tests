@@ -1,0 +1,22 @@
+import ./scenes { drive, guest, scene }
+
+test "the picture shows each car's stops, each queue and the tips so far" {
+  riding = [guest("Ada", 4, 8), guest("Bo", 4, 6), guest("Cy", 8, 7), guest("Dev", 8, 2)]
+  crowd = List.filled(4, guest("Fay", 1, 3, offer: 15)) + [guest("Jo", 1, 8, offer: 2)]
+  var atrium = scene([4, 1, 8], riding + crowd + [guest("Eli", 5, 1)])
+  drive(edit atrium, :you, [:open(:up)])
+  drive(edit atrium, :vera, [:open(:down), :move(:down), :open(:down)])
+  expect draw(atrium) == """
+    Turn 5 of 60
+        You $0     Otis $0    Vera $5    Waiting
+    8 |    :     |    :     |    :     |
+    7 |    :     |    :     | [v 2...] |
+    6 |    :     |    :     |          |
+    5 |    :     |    :     |          | Eli v1 $4
+    4 | [^ 68..] |    :     |          |
+    3 |          |    :     |          |
+    2 |          |    :     |          |
+    1 |          | [  ....] |          | Fay ^3 $14  Fay ^3 $14  Fay ^3 $14
+      |          |          |          | Fay ^3 $14  Jo ^8 $1
+    """
+}
