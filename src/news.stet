@@ -1,0 +1,57 @@
+// Puts into words what happened on the turn that has just been played.
+import ./atrium { Atrium, Car, bell, capacity }
+import ./guests { Guest }
+
+pub fn last_turn(atrium: Atrium) -> List<Text> {
+  var lines = List<Text>()
+  for car in Car.all {
+    if deliveries(atrium, car) is some(line) { lines.push(line) }
+    if pickups(atrium, car) is some(line) { lines.push(line) }
+  }
+
+  newcomers = atrium.fares.filter(fare => fare.guest.arrives == atrium.turn)
+  if not newcomers.is_empty() {
+    arrivals = newcomers.map(fare => "{fare.guest.name} on {fare.guest.from}")
+    lines.push("New: {arrivals.join(", ")}.")
+  }
+
+  if atrium.turn == bell + 1 {
+    lines.push("The bell rings! Nobody else boards, and the cars finish their stops.")
+  }
+
+  lines
+}
+
+fn deliveries(atrium: Atrium, car: Car) -> Text? {
+  paid = atrium.fares.filter_map(fare => {
+    :delivered(ride, at) = fare.status else return none
+    if ride.car != car or at != atrium.turn - 1 { return none }
+    "{fare.guest.name} (+${fare.guest.tip(ride.boarded)})"
+  })
+
+  if paid.is_empty() { none } else { "{car.operator} delivered {paid.join(", ")}." }
+}
+
+fn pickups(atrium: Atrium, car: Car) -> Text? {
+  boarded = atrium.fares.filter(fare => {
+    fare.status is :riding(ride) and ride.car == car and ride.boarded == atrium.turn - 1
+  })
+
+  first = try boarded.first()
+  names = boarded.map(fare => "{fare.guest.name}").join(", ")
+  match runner_up(atrium, car, first.guest) {
+    none => "{car.operator} picked up {names}."
+    some(:you) => "{car.operator} snatched {names} from under your nose!"
+    some(rival) => "{car.operator} snatched {names} from {rival.operator}!"
+  }
+}
+
+// Returns another car that's within a floor of where the guest boarded, and could have had them.
+fn runner_up(atrium: Atrium, winner: Car, guest: Guest) -> Car? {
+  Car.all.first_where(car => {
+    gap = guest.from - atrium.floor(car)
+    is_their_way = atrium.heading(car) is none
+      or (atrium.heading(car) == guest.direction() and gap * guest.direction().step >= 0)
+    car != winner and gap.abs() <= 1 and is_their_way and atrium.load(car) < capacity
+  })
+}
