@@ -1,0 +1,44 @@
+// The report that ends a shift, with tips and waiting times.
+import unicode
+import ./atrium { Atrium, Car, bell }
+
+pub fn write(atrium: Atrium) -> Text {
+  ranking = Car.all.sorted_by(car => -atrium.tips(car))
+  var rows: List<List<Text>> = [["Operator", "Tips", "Guests", "Average wait", "Longest wait"]]
+  for car in ranking { rows.push(row(atrium, car)) }
+
+  results = unicode.format_table(rows, [:left, :right, :right, :right, :right])
+  "The shift is over. Waits are in turns.\n{results}{left_waiting(atrium)}\n{verdict(atrium)}"
+}
+
+fn row(atrium: Atrium, car: Car) -> List<Text> {
+  waits = atrium.fares.filter_map(fare => {
+    :delivered(ride, _) = fare.status else return none
+    if ride.car == car { ride.boarded - fare.guest.arrives } else { none }
+  })
+
+  earnings: List<Text> = [car.operator, "${atrium.tips(car)}", "{waits.size}"]
+  longest = waits.max() else return earnings + ["-", "-"]
+  earnings + [(F64(waits.sum()) / F64(waits.size)).to_fixed(1), "{longest}"]
+}
+
+// A guest who never boarded has waited until the bell.
+fn left_waiting(atrium: Atrium) -> Text {
+  stranded = atrium.fares
+    .filter(fare => fare.status is :waiting)
+    .map(fare => "{fare.guest.name} (waited {bell + 1 - fare.guest.arrives})")
+  if stranded.is_empty() { return "Every guest was delivered." }
+  "Left waiting: {stranded.join(", ")}."
+}
+
+fn winners(atrium: Atrium) -> List<Car> {
+  Car.all.filter(car => Car.all.all(other => atrium.tips(other) <= atrium.tips(car)))
+}
+
+fn verdict(atrium: Atrium) -> Text {
+  match winners(atrium) {
+    [:you] => "You win!"
+    [rival] => "{rival.operator} wins."
+    else => "It's a tie: {winners(atrium).map(car => car.operator).join(" and ")}."
+  }
+}
