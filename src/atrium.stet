@@ -130,6 +130,13 @@ pub fn Atrium.refusal(self, car: Car, action: Action) -> Refusal? {
   }
 }
 
+// Says whether the car may open for this direction, and would have room once its riders for this
+// floor are off.
+pub fn Atrium.can_take_on(self, car: Car, direction: Direction) -> Bool {
+  @refusal(car, :open(direction)) is none
+    and @fares.count(fare => fare.rides(car) and fare.guest.to != @floor(car)) < capacity
+}
+
 pub fn Atrium.admit(edit self, guest: Guest) {
   require guest.arrives <= @turn
   claim @fares == old @fares + [Fare { guest, status: :waiting }]

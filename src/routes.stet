@@ -1,6 +1,6 @@
 // Works out how a car would reach a waiting guest, by playing turns on a copy of the atrium. So a
 // plan goes by the same rules as the game, and by the stops that the car has taken on.
-import ./atrium { Action, Atrium, Car, capacity }
+import ./atrium { Action, Atrium, Car }
 import ./guests { Direction, Floor, Turn }
 
 // A lit call button: somebody on this floor wants to go in this direction.
@@ -21,9 +21,7 @@ pub fn calls(atrium: Atrium) -> List<Call> {
 
 // Says whether opening the doors now would give the call's guests a place.
 fn can_answer(atrium: Atrium, car: Car, call: Call) -> Bool {
-  atrium.floor(car) == call.floor
-    and atrium.refusal(car, :open(call.direction)) is none
-    and atrium.fares.count(fare => fare.rides(car) and fare.guest.to != call.floor) < capacity
+  atrium.floor(car) == call.floor and atrium.can_take_on(car, call.direction)
 }
 
 // Returns the car's next action on its way to a call. Its riders always come first.

@@ -1,0 +1,73 @@
+// What the player can type, and what they're told about it.
+import ./atrium { Action, Atrium, Refusal }
+import ./guests { Direction }
+
+pub type Command = play(Action) | help | quit
+
+pub const help = """
+  Earn more in tips than Otis and Vera. All three cars act at once, each turn.
+    u, d     go up or down a floor
+    o        open: riders get off, then all who are going your way get on
+    ou, od   open for the guests going up, or down
+    w        wait
+    Enter    carry on toward your next stop, or open when you're there
+    h, q     show this help, or quit and let the rivals finish the shift
+  [^ 68..] is a car going up, with riders for 6 and 8, and two free places.
+  Ada v3 $7 wants to go down to 3, and tips $7 on delivery if she boards now.
+  A waiting guest's tip drops $1 every 3 turns. The emptier car has first pick.
+  You can't reverse on a rider or skip their stop. Nobody boards after turn 60.
+  """
+
+// The atrium settles what a bare "open" or an empty line means.
+pub fn parse(line: [u8], atrium: Atrium) -> Command? {
+  text = try line.utf8()
+  match text.lower_ascii().words().list().join("") {
+    "u" | "up" => :play(:move(:up))
+    "d" | "down" => :play(:move(:down))
+    "o" | "open" => :play(:open(atrium.door_direction(:you)))
+    "ou" | "openup" => :play(:open(:up))
+    "od" | "opendown" => :play(:open(:down))
+    "w" | "wait" => :play(:wait)
+    "" => :play(atrium.duty(:you))
+    "h" | "help" | "?" => :help
+    "q" | "quit" => :quit
+    else => none
+  }
+}
+
+// Lists the moves that are legal and would do something.
+pub fn prompt(atrium: Atrium) -> Text {
+  var choices = List<Text>()
+  for direction in Direction.all {
+    if atrium.refusal(:you, :move(direction)) is none {
+      choices.push("{key(direction)} {direction.name}")
+    }
+  }
+
+  boarding = Direction.all.filter(direction => {
+    atrium.can_take_on(:you, direction)
+      and atrium.fares.any(fare => fare.waits_at(atrium.floor(:you), direction))
+  })
+
+  if boarding.size > 1 {
+    for direction in boarding {
+      choices.push("o{key(direction)} open going {direction.name}")
+    }
+  } else if boarding.size == 1 or atrium.owes_stop(:you) {
+    choices.push("o open")
+  }
+
+  choices.push("w wait")
+  "Your move ({choices.join(", ")}):"
+}
+
+table key(direction: Direction) -> Str {
+  :up   => "u"
+  :down => "d"
+}
+
+pub table explain(refusal: Refusal) -> Str {
+  :stop_owed    => "A rider wants this floor, so you have to open first."
+  :reversing    => "You can't reverse while a rider still needs to go farther."
+  :end_of_shaft => "The shaft ends here."
+}
