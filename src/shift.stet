@@ -47,6 +47,13 @@ pub fn Shift.play(edit self, action: Action) {
   admit_arrivals(edit @atrium, @roster)
 }
 
+// Plays one turn in which the player's car only does its duty.
+pub fn Shift.carry_on(edit self) {
+  claim @atrium.turn == (old @atrium).turn + 1
+
+  @play(@atrium.duty(:you)) catch _ { panic("a car's duty is always allowed") }
+}
+
 // The rivals choose without seeing the player's action, as the player does without seeing theirs.
 fn after_turn(atrium: Atrium, action: Action) -> Atrium {
   proved require atrium.allows(:you, action)
