@@ -3,7 +3,7 @@ import random
 
 pub const lobby = 1
 pub const top_floor = 8
-pub const last_arrival = 50
+pub const last_arrival = 57
 pub const turns_per_dollar = 3
 
 const early_guests = 4

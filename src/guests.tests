@@ -11,7 +11,7 @@ test "a stream has 36 different guests in order of arrival, with four there at t
   expect Set.of(guests.map(guest => "{guest.name}")).size == 36
   expect guests.map(guest => guest.arrives).is_sorted()
   expect guests.count(guest => guest.arrives == 1) == 4
-  expect guests.all(guest => guest.arrives <= 50)
+  expect guests.all(guest => guest.arrives <= 57)
 }
 
 test "the seed decides the stream" {
