@@ -42,11 +42,14 @@ pub type Atrium {
   claim every a in @fares {
     every b in @fares { agree_on_direction(a, b) }
   }
-  claim every method {
-    @fares.size >= (old @fares).size and every i in 0..(old @fares).size {
-      is_next((old @fares)[i], @fares[i], old @floors, @floors)
-    }
-  }
+  claim every method { @follows(old self) }
+
+// Says whether this can come straight after `before`, with nobody lost and no car having jumped.
+pub spec fn Atrium.follows(self, before: Atrium) -> Bool {
+  @fares.size >= before.fares.size
+    and (every i, was in before.fares { is_next(was, @fares[i], before.floors, @floors) })
+    and every car: Car { (@floor(car) - before.floor(car)).abs() <= 1 }
+}
 
 // A guest arrives, boards by the bell and is delivered in that order, and none of it is in the
 // future.
@@ -150,6 +153,17 @@ pub fn Atrium.act(edit self, car: Car, action: Action) {
   proved require @allows(car, action)
   claim @turn == old @turn and @fares.size == (old @fares).size
 
+  claim @floor(car)
+    == (old self).floor(car) + if action is :move(direction) { direction.step } else { 0 }
+
+  // Open doors let off everyone who wants this floor, and leave nobody behind while there's room.
+  claim if action is :open(_) { not @owes_stop(car) }
+  claim if action is :open(direction) {
+    @turn > 60
+      or @load(car) == 4
+      or every fare in @fares { not fare.waits_at(@floor(car), direction) }
+  }
+
   // One car's action does nothing to another car, or to its riders.
   claim every other: Car { other == car or @floor(other) == (old self).floor(other) }
   claim every i in 0..@fares.size {
@@ -191,11 +205,15 @@ fn take_on(edit fares: List<Fare>, stop: Stop, direction: Direction) {
     load_of(fares, car) <= max(load_of(old fares, car), if car == stop.car { capacity } else { 0 })
   }
 
+  claim load_of(fares, stop.car) >= capacity
+    or every fare in fares { not fare.waits_at(stop.floor, direction) }
+
   spec before = fares
   var room = capacity - fares.count(fare => fare.rides(stop.car))
   for at in 0..fares.size {
     invariant fares.size == before.size
     invariant every i in 0..fares.size { may_board(before[i], fares[i], stop, direction) }
+    invariant room <= 0 or every i in 0..at { not fares[i].waits_at(stop.floor, direction) }
     invariant room == capacity - load_of(fares, stop.car)
     invariant every car: Car {
       load_of(fares, car) <= max(load_of(before, car), if car == stop.car { capacity } else { 0 })

@@ -9,7 +9,7 @@ const starting_floors: [Floor; 3] = [4, 1, 8]
 // arrive.
 pub type Shift { pub readonly atrium: Atrium, roster: List<Guest> }
   claim is_in_order(@roster) and has_admitted(@atrium, @roster) and is_up_to_date(@atrium, @roster)
-  claim every method { @roster == old @roster }
+  claim every method { @roster == old @roster and @atrium.follows(old @atrium) }
 
 spec fn is_in_order(roster: [Guest]) -> Bool {
   every j in 0..roster.size {
@@ -58,7 +58,7 @@ pub fn Shift.carry_on(edit self) {
 fn after_turn(atrium: Atrium, action: Action) -> Atrium {
   proved require atrium.allows(:you, action)
   claim result.turn == atrium.turn + 1 and result.fares.size == atrium.fares.size
-  claim every i, fare in result.fares { fare.guest == atrium.fares[i].guest }
+  claim result.follows(atrium)
 
   otis = rivals.choose(atrium, :otis, :steady)
   vera = rivals.choose(atrium, :vera, :snatcher)
