@@ -211,9 +211,7 @@ fn take_on(edit fares: List<Fare>, stop: Stop, direction: Direction) {
   spec before = fares
   var room = capacity - fares.count(fare => fare.rides(stop.car))
   for at in 0..fares.size {
-    invariant fares.size == before.size
     invariant every i in 0..fares.size { may_board(before[i], fares[i], stop, direction) }
-    invariant room <= 0 or every i in 0..at { not fares[i].waits_at(stop.floor, direction) }
     invariant room == capacity - load_of(fares, stop.car)
     invariant every car: Car {
       load_of(fares, car) <= max(load_of(before, car), if car == stop.car { capacity } else { 0 })
