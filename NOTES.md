@@ -14,3 +14,19 @@ SPEC.md is a short brief, so these were decided without the owner.
 5. I always have a legal move, and a move that's refused costs me nothing.
 6. A tip is paid once, to the operator who delivered the guest, and it's what the guest was offering when they boarded.
 7. The same seed and the same moves give the same shift.
+
+## Other rules
+- A shift has 36 guests. Four are there at the start, and the rest arrive on turns 2 to 57.
+- Half of all trips start or end on floor 1. One guest in six offers $11 to $15, and the others $2 to $7, however long the trip.
+- You start on floor 4, Otis on 1 and Vera on 8.
+- "The emptier car" goes by the loads that are shown at the start of the turn, before anyone gets off.
+- Guests board in the order that they arrived.
+- With no rider who needs to go farther, `o` opens for the direction of whoever has waited longest on that floor. So does Enter, when it lets the last rider off. In an empty car, Enter waits.
+- Waiting, or opening for nobody, is always allowed and uses the turn. Help and unknown commands don't.
+- Commands may be spelled out (`up`, `open down`), in any case.
+- Quitting, or the end of the input, is like pressing Enter for the rest of the shift, whose turns aren't printed. The report follows, and the exit code is 0.
+- A shift ends before the bell if every guest has been delivered.
+- A wait runs from arriving to boarding, or to the bell for a guest who's left waiting.
+- Operators with equal tips tie.
+- A pickup is called a snatch if another car with room was within a floor, and wasn't committed the other way. It pays nothing extra.
+- A rival with nothing worth fetching rests on floor 4.
