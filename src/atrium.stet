@@ -153,8 +153,15 @@ pub fn Atrium.act(edit self, car: Car, action: Action) {
   proved require @allows(car, action)
   claim @turn == old @turn and @fares.size == (old @fares).size
 
-  claim @floor(car)
-    == (old self).floor(car) + if action is :move(direction) { direction.step } else { 0 }
+  claim @floor(car) == (old self).floor(car) + floors_moved(action)
+
+  // Guests get on and off only through open doors.
+  claim if action is :open(direction) {
+    stop = Stop { car, floor: @floor(car), turn: @turn }
+    every i, was in old @fares { may_board(after_stop(was, stop), @fares[i], stop, direction) }
+  } else {
+    @fares == old @fares
+  }
 
   // Open doors let off everyone who wants this floor, and leave nobody behind while there's room.
   claim if action is :open(_) { not @owes_stop(car) }
@@ -166,6 +173,7 @@ pub fn Atrium.act(edit self, car: Car, action: Action) {
 
   // One car's action does nothing to another car, or to its riders.
   claim every other: Car { other == car or @floor(other) == (old self).floor(other) }
+  claim every other: Car { other == car or @load(other) == (old self).load(other) }
   claim every i in 0..@fares.size {
     was = (old @fares)[i]
     @fares[i] == was or was.rides(car) or (was.status is :waiting and @fares[i].rides(car))
@@ -179,6 +187,14 @@ pub fn Atrium.act(edit self, car: Car, action: Action) {
       if @is_boarding() { take_on(edit @fares, here, direction) }
     }
     :wait => {}
+  }
+}
+
+spec fn floors_moved(action: Action) -> Int {
+  match action {
+    :move(:up) => 1
+    :move(:down) => -1
+    :open(_) | :wait => 0
   }
 }
 
@@ -259,12 +275,56 @@ pub fn Atrium.pick_order(self) -> List<Car> { Car.all.sorted_by(car => (@load(ca
 pub fn Atrium.play_turn(edit self, actions: [Action; 3]) {
   proved require every car: Car { @allows(car, actions[Int(car)]) }
   claim @turn == old @turn + 1 and @fares.size == (old @fares).size
+  claim @carries_out(old self, actions)
 
   [first, second, third] = @pick_order() else panic("there are three cars")
   @act(first, actions[Int(first)])
   @act(second, actions[Int(second)])
   @act(third, actions[Int(third)])
   @end_turn()
+}
+
+// Says whether every car has done just what its operator chose in the position `before`.
+pub spec fn Atrium.carries_out(self, before: Atrium, actions: [Action; 3]) -> Bool {
+  @fares.size == before.fares.size
+    and (every car: Car {
+      @floor(car) == before.floor(car) + floors_moved(actions[Int(car)])
+    })
+    and every i, was in before.fares {
+      @fares[i].guest == was.guest and is_served(was, @fares[i].status, before, actions, self)
+    }
+}
+
+// A rider gets off if their car opens at their floor. A waiting guest boards a car that opens for
+// them, and is left behind only if every such car is full.
+spec fn is_served(
+  was: Fare,
+  now: Status,
+  before: Atrium,
+  actions: [Action; 3],
+  after: Atrium,
+) -> Bool {
+  match was.status {
+    :waiting => match now {
+      :waiting => every car: Car {
+        if opens_for(was.guest, car, before, actions) { after.load(car) == 4 }
+      }
+      :riding(ride) =>
+        opens_for(was.guest, ride.car, before, actions) and ride.boarded == before.turn
+      :delivered(_, _) => false
+    }
+    :riding(ride) => {
+      gets_off = actions[Int(ride.car)] is :open(_) and before.floor(ride.car) == was.guest.to
+      now == if gets_off { :delivered(ride, before.turn) } else { was.status }
+    }
+    :delivered(_, _) => now == was.status
+  }
+}
+
+spec fn opens_for(guest: Guest, car: Car, before: Atrium, actions: [Action; 3]) -> Bool {
+  before.turn <= 60
+    and before.floor(car) == guest.from
+    and actions[Int(car)] == :open(if guest.to > guest.from { :up } else { :down })
 }
 
 // A tip is fixed when the guest boards, and paid when they're delivered.

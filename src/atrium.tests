@@ -90,3 +90,14 @@ test "of two equally full cars, the one that has earned less has first pick" {
   atrium.play_turn([:open(:up), :wait, :open(:up)])
   expect riders(atrium, :you) == "" and riders(atrium, :vera) == "Bo"
 }
+
+test "all three cars make their moves, on every turn" {
+  var atrium = scene([1, 4, 8], [])
+  for _ in 0..36 {
+    atrium.play_turn([:move(:up), :move(:up), :move(:down)])
+    expect atrium.floors == [2, 5, 7]
+
+    atrium.play_turn([:move(:down), :move(:down), :move(:up)])
+    expect atrium.floors == [1, 4, 8]
+  }
+}
