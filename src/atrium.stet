@@ -171,6 +171,8 @@ pub fn Atrium.act(edit self, car: Car, action: Action) {
       or every fare in @fares { not fare.waits_at(@floor(car), direction) }
   }
 
+  claim if action is :open(direction) { keeps_queue(old @fares, @fares, @floor(car), direction) }
+
   // One car's action does nothing to another car, or to its riders.
   claim every other: Car { other == car or @floor(other) == (old self).floor(other) }
   claim every other: Car { other == car or @load(other) == (old self).load(other) }
@@ -224,6 +226,8 @@ fn take_on(edit fares: List<Fare>, stop: Stop, direction: Direction) {
   claim load_of(fares, stop.car) >= capacity
     or every fare in fares { not fare.waits_at(stop.floor, direction) }
 
+  claim keeps_queue(old fares, fares, stop.floor, direction)
+
   spec before = fares
   var room = capacity - fares.count(fare => fare.rides(stop.car))
   for at in 0..fares.size {
@@ -233,9 +237,24 @@ fn take_on(edit fares: List<Fare>, stop: Stop, direction: Direction) {
       load_of(fares, car) <= max(load_of(before, car), if car == stop.car { capacity } else { 0 })
     }
 
+    invariant keeps_queue(before, fares, stop.floor, direction)
+    invariant every i in at..fares.size { fares[i] == before[i] }
+    invariant room <= 0 or every i in 0..at { not fares[i].waits_at(stop.floor, direction) }
+
     if room > 0 and fares[at].waits_at(stop.floor, direction) {
       fares[at].status = :riding(Ride { car: stop.car, boarded: stop.turn })
       room -= 1
+    }
+  }
+}
+
+// Says whether everyone who has left this queue was ahead of everyone who's still in it.
+spec fn keeps_queue(was: [Fare], now: [Fare], floor: Floor, direction: Direction) -> Bool {
+  was.size == now.size and every j in 0..now.size {
+    every i in 0..j {
+      if now[i].waits_at(floor, direction) and was[j].waits_at(floor, direction) {
+        now[j] == was[j]
+      }
     }
   }
 }
@@ -269,17 +288,32 @@ pub fn Atrium.end_turn(edit self) { @turn += 1 }
 
 // Returns the order in which guests choose among cars that open together: the emptiest first, and
 // then the one that has earned least.
-pub fn Atrium.pick_order(self) -> List<Car> { Car.all.sorted_by(car => (@load(car), @tips(car))) }
+pub fn Atrium.pick_order(self) -> List<Car> {
+  claim result.size == 3 and every car: Car { result.has(car) }
+  claim @picks_before(result[0], result[1]) and @picks_before(result[1], result[2])
+
+  Car.all.sorted_by(car => (@load(car), @tips(car)))
+}
+
+spec fn Atrium.picks_before(self, a: Car, b: Car) -> Bool {
+  if @load(a) != @load(b) { return @load(a) < @load(b) }
+  if @tips(a) != @tips(b) { return @tips(a) < @tips(b) }
+  (a, b) is (:you, :otis) | (:you, :vera) | (:otis, :vera)
+}
 
 // Plays a turn in which all three operators act at once.
 pub fn Atrium.play_turn(edit self, actions: [Action; 3]) {
   proved require every car: Car { @allows(car, actions[Int(car)]) }
   claim @turn == old @turn + 1 and @fares.size == (old @fares).size
   claim @carries_out(old self, actions)
+  claim @boards_in_order(old self, actions)
 
   [first, second, third] = @pick_order() else panic("there are three cars")
+  prove first != second and first != third and second != third
   @act(first, actions[Int(first)])
+  prove @allows(second, actions[Int(second)]) and @allows(third, actions[Int(third)])
   @act(second, actions[Int(second)])
+  prove @allows(third, actions[Int(third)])
   @act(third, actions[Int(third)])
   @end_turn()
 }
@@ -318,6 +352,25 @@ spec fn is_served(
       now == if gets_off { :delivered(ride, before.turn) } else { was.status }
     }
     :delivered(_, _) => now == was.status
+  }
+}
+
+// Says whether the guests who boarded did so in order of arrival, and filled the cars that opened
+// for them in order of first pick, going by the loads and tips in `before`.
+pub spec fn Atrium.boards_in_order(self, before: Atrium, actions: [Action; 3]) -> Bool {
+  @fares.size == before.fares.size and every j, was in before.fares {
+    if was.status is :waiting and @fares[j].status is :riding(ride) {
+      (every car: Car {
+        if opens_for(was.guest, car, before, actions) and before.picks_before(car, ride.car) {
+          @load(car) == 4
+        }
+      })
+        and every i in 0..j {
+          if before.fares[i].waits_at(was.guest.from, was.guest.direction()) {
+            @fares[i].status is :riding(ahead) and not before.picks_before(ride.car, ahead.car)
+          }
+        }
+    }
   }
 }
 

@@ -101,3 +101,27 @@ test "all three cars make their moves, on every turn" {
     expect atrium.floors == [1, 4, 8]
   }
 }
+
+test "the emptier car has first pick even if it has earned more" {
+  var atrium = scene([1, 1, 8], [guest("Ada", 1, 2), guest("Bo", 2, 5)])
+  drive(edit atrium, :otis, [:open(:up), :move(:up), :open(:down)])
+  atrium.admit(guest("Cy", 1, 5))
+  drive(edit atrium, :you, [:open(:up), :move(:up)])
+  atrium.play_turn([:open(:up), :open(:up), :wait])
+  expect riders(atrium, :you) == "Cy" and riders(atrium, :otis) == "Bo"
+}
+
+test "a rider who's about to get off still counts against first pick" {
+  var atrium = scene([1, 2, 8], [guest("Ada", 1, 2), guest("Bo", 2, 5)])
+  drive(edit atrium, :you, [:open(:up), :move(:up)])
+  atrium.play_turn([:open(:up), :open(:up), :wait])
+  expect riders(atrium, :you) == "" and riders(atrium, :otis) == "Bo"
+}
+
+test "in a full tie the queue fills your car, then Otis's and then Vera's" {
+  first = List.filled(4, guest("Ada", 1, 5))
+  second = List.filled(4, guest("Bo", 1, 5))
+  var atrium = scene([1, 1, 1], first + second + [guest("Cy", 1, 5)])
+  atrium.play_turn([:open(:up), :open(:up), :open(:up)])
+  expect Car.all.map(car => riders(atrium, car)) == ["Ada Ada Ada Ada", "Bo Bo Bo Bo", "Cy"]
+}
