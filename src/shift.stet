@@ -59,12 +59,19 @@ fn after_turn(atrium: Atrium, action: Action) -> Atrium {
   proved require atrium.allows(:you, action)
   claim result.turn == atrium.turn + 1 and result.fares.size == atrium.fares.size
   claim result.follows(atrium)
+  claim result.carries_out(atrium, moves(atrium, action))
+  claim result.boards_in_order(atrium, moves(atrium, action))
 
   otis = rivals.choose(atrium, :otis, :steady)
   vera = rivals.choose(atrium, :vera, :snatcher)
   var next = copy atrium
   next.play_turn([action, otis, vera])
   next
+}
+
+// Each rival's move is settled by the position at the start of the turn, and by their own style.
+spec fn moves(start: Atrium, yours: Action) -> [Action; 3] {
+  [yours, rivals.choose(start, :otis, :steady), rivals.choose(start, :vera, :snatcher)]
 }
 
 fn admit_arrivals(edit atrium: Atrium, roster: [Guest]) {

@@ -1,6 +1,6 @@
 import random
 import ./guests
-import ./scenes { guest }
+import ./scenes { guest, riders }
 
 const actions: List<Action> = [:move(:up), :move(:down), :open(:up), :open(:down), :wait]
 
@@ -89,4 +89,29 @@ test "each operator is paid what their delivered guests were offering as they bo
   }
 
   expect Car.all.all(car => shift.atrium.tips(car) > 0)
+}
+
+test "the rivals go the same way whichever move you make on that turn" {
+  var shift = Shift.new(guests.stream(each(0..2)))
+  while shift.atrium.turn <= 40 {
+    var waited = copy shift
+    waited.play(:wait)
+    for action in actions {
+      var tried = copy shift
+      tried.play(action) catch _ { continue }
+      expect tried.atrium.floors[1..] == waited.atrium.floors[1..]
+    }
+
+    shift.play(rivals.choose(shift.atrium, :you, :steady))
+  }
+}
+
+test "Otis goes for a poor fare, and Vera passes it up" {
+  var near_otis = Shift.new([guest("Ada", 1, 7, offer: 2)])
+  near_otis.play(each(actions))
+  expect riders(near_otis.atrium, :otis) == "Ada"
+
+  var near_vera = Shift.new([guest("Ada", 8, 2, offer: 2)])
+  near_vera.play(:wait)
+  expect near_vera.atrium.floor(:vera) == 7
 }
