@@ -100,6 +100,15 @@ pub fn Shift.is_over(self) -> Bool {
     every fare in @atrium.fares { fare.status is not :riding(_) }
   }
 
+  // Until the bell, it ends just when the last guest is delivered. After it, the last rider.
+  claim result
+    == if @atrium.turn <= 60 {
+      @atrium.fares.size == @roster.size
+        and every fare in @atrium.fares { fare.status is :delivered(_, _) }
+    } else {
+      every fare in @atrium.fares { fare.status is not :riding(_) }
+    }
+
   is_anyone_left =
     @atrium.fares.size < @roster.size or @atrium.fares.any(fare => fare.status is :waiting)
   Car.all.all(car => @atrium.load(car) == 0) and not (is_anyone_left and @atrium.is_boarding())

@@ -38,6 +38,14 @@ test "a shift ends at the bell if nobody reaches the last guest" {
   expect shift.atrium.turn == 61 and shift.atrium.fares[0].status == :waiting
 }
 
+// No rival thinks that Bo's $1 is worth the trip.
+test "a shift goes on until the bell while any of its guests is waiting or yet to arrive" {
+  crowd = List.filled(35, guest("Ada", 4, 5, offer: 15))
+  var shift = Shift.new(crowd + [Guest { ..guest("Bo", 1, 8, offer: 1), arrives: each(1, 57) }])
+  while not shift.is_over() { shift.play(:wait) }
+  expect shift.atrium.turn >= 61 and shift.atrium.fares[35].status == :waiting
+}
+
 test "the rivals play alike whoever is still to come" {
   seed = each(0..3)
   early = guests.stream(seed).filter(guest => guest.arrives <= 20)
