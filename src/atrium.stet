@@ -47,7 +47,8 @@ pub type Atrium {
 // Says whether this can come straight after `before`, with nobody lost and no car having jumped.
 pub spec fn Atrium.follows(self, before: Atrium) -> Bool {
   @fares.size >= before.fares.size
-    and (every i, was in before.fares { is_next(was, @fares[i], before.floors, @floors) })
+    and (every i, was in before.fares { is_next(was, @fares[i], before, @floors) })
+    and (every i in before.fares.size..@fares.size { @fares[i].status is :waiting })
     and every car: Car { (@floor(car) - before.floor(car)).abs() <= 1 }
 }
 
@@ -74,15 +75,17 @@ spec fn agree_on_direction(a: Fare, b: Fare) -> Bool {
 }
 
 // Says what one change may do to a guest. They board only a car that's at their floor, stay in
-// that car, never get farther from where they're going, and get off only there, for good.
-spec fn is_next(was: Fare, now: Fare, old_floors: [Floor; 3], floors: [Floor; 3]) -> Bool {
+// that car, never get farther from where they're going, and get off only there, for good. The turns
+// on record are the ones on which they really got on and off.
+spec fn is_next(was: Fare, now: Fare, before: Atrium, floors: [Floor; 3]) -> Bool {
   guest = was.guest
   now.guest == guest and match (was.status, now.status) {
     (:waiting, :waiting) => true
-    (:waiting, :riding(ride)) => floors[Int(ride.car)] == guest.from
+    (:waiting, :riding(ride)) => floors[Int(ride.car)] == guest.from and ride.boarded == before.turn
     (:riding(ride), :riding(same)) => same == ride
-      and (floors[Int(ride.car)] - guest.to).abs() <= (old_floors[Int(ride.car)] - guest.to).abs()
-    (:riding(ride), :delivered(same, _)) => same == ride and floors[Int(ride.car)] == guest.to
+      and (floors[Int(ride.car)] - guest.to).abs() <= (before.floor(ride.car) - guest.to).abs()
+    (:riding(ride), :delivered(same, at)) =>
+      same == ride and floors[Int(ride.car)] == guest.to and at == before.turn
     (:delivered(_, _), _) => now.status == was.status
     else => false
   }
@@ -382,6 +385,8 @@ spec fn opens_for(guest: Guest, car: Car, before: Atrium, actions: [Action; 3]) 
 
 // A tip is fixed when the guest boards, and paid when they're delivered.
 pub fn Atrium.tips(self, car: Car) -> Int {
+  claim result == @fares.sum(fare => paid_to(car, fare))
+
   @fares.sum(fare => {
     if fare.status is :delivered(ride, _) and ride.car == car {
       fare.guest.tip(ride.boarded)
@@ -389,4 +394,31 @@ pub fn Atrium.tips(self, car: Car) -> Int {
       0
     }
   })
+}
+
+// Returns what this guest has paid this operator. That's their offer, less $1 for every three turns
+// that they waited, but at least $1.
+pub spec fn paid_to(car: Car, fare: Fare) -> Int {
+  :delivered(ride, _) = fare.status else return 0
+  if ride.car != car { return 0 }
+  max(fare.guest.offer - (ride.boarded - fare.guest.arrives) / 3, 1)
+}
+
+// The three operators together get at least $1 for each delivery, and never more than the delivered
+// guests first offered.
+pub proof fn no_tip_is_paid_twice(atrium: Atrium) {
+  spec total = atrium.tips(:you) + atrium.tips(:otis) + atrium.tips(:vera)
+  claim total >= atrium.fares.count(fare => fare.status is :delivered(_, _))
+  claim total
+    <= atrium.fares.sum(fare => if fare.status is :delivered(_, _) { fare.guest.offer } else { 0 })
+}
+
+// No change takes a tip away, and all that an operator gains by it comes from their own riders.
+pub proof fn tips_come_only_from_riders(before: Atrium, after: Atrium, car: Car) {
+  require after.follows(before)
+  claim after.tips(car) >= before.tips(car)
+  claim after.tips(car)
+    == before.tips(car) + range_list(0, before.fares.size).sum(i => {
+      if before.fares[i].rides(car) { paid_to(car, after.fares[i]) } else { 0 }
+    })
 }

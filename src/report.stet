@@ -3,6 +3,8 @@ import unicode
 import ./atrium { Atrium, Car, bell }
 
 pub fn write(atrium: Atrium) -> Text {
+  claim result.ends_with(verdict(atrium))
+
   ranking = Car.all.sorted_by(car => -atrium.tips(car))
   var rows: List<List<Text>> = [["Operator", "Tips", "Guests", "Average wait", "Longest wait"]]
   for car in ranking { rows.push(row(atrium, car)) }
@@ -32,10 +34,22 @@ fn left_waiting(atrium: Atrium) -> Text {
 }
 
 fn winners(atrium: Atrium) -> List<Car> {
+  claim not result.is_empty()
+  claim every car: Car {
+    result.has(car) == every other: Car { atrium.tips(car) >= atrium.tips(other) }
+  }
+
   Car.all.filter(car => Car.all.all(other => atrium.tips(other) <= atrium.tips(car)))
 }
 
 fn verdict(atrium: Atrium) -> Text {
+  spec you = atrium.tips(:you)
+  spec otis = atrium.tips(:otis)
+  spec vera = atrium.tips(:vera)
+  claim (result == "You win!") == (you > max(otis, vera))
+  claim (result == "Otis wins.") == (otis > max(you, vera))
+  claim (result == "Vera wins.") == (vera > max(you, otis))
+
   match winners(atrium) {
     [:you] => "You win!"
     [rival] => "{rival.operator} wins."

@@ -24,3 +24,7 @@ test "the most tips win, and equal tips tie" {
   drive(edit atrium, :otis, [:open(:down), :move(:down), :open(:down)])
   expect write(atrium).ends_with("Every guest was delivered.\nIt's a tie: You and Otis.")
 }
+
+test "three operators can tie" {
+  expect write(scene([1, 8, 4], [])).ends_with("\nIt's a tie: You and Otis and Vera.")
+}
