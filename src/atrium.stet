@@ -110,6 +110,23 @@ pub fn Atrium.heading(self, car: Car) -> Direction? {
   rider.guest.direction()
 }
 
+// Returns the most floors that the car's riders could still need it to go.
+pub spec fn Atrium.floors_ahead(self, car: Car) -> Int {
+  if any fare in @fares { fare.rides(car) and fare.guest.to > @floor(car) } {
+    return 8 - @floor(car)
+  }
+
+  if any fare in @fares { fare.rides(car) and fare.guest.to < @floor(car) } {
+    return @floor(car) - 1
+  }
+
+  0
+}
+
+pub spec fn Atrium.undelivered(self) -> Int {
+  @fares.count(fare => fare.status is not :delivered(_, _))
+}
+
 // A car may move if that brings every rider closer, and open if it turns no rider around.
 pub spec fn Atrium.allows(self, car: Car, action: Action) -> Bool {
   here = @floor(car)
@@ -175,6 +192,10 @@ pub fn Atrium.act(edit self, car: Car, action: Action) {
   }
 
   claim if action is :open(direction) { keeps_queue(old @fares, @fares, @floor(car), direction) }
+
+  claim if action is :open(_) and (old self).owes_stop(car) {
+    @undelivered() < (old self).undelivered()
+  }
 
   // One car's action does nothing to another car, or to its riders.
   claim every other: Car { other == car or @floor(other) == (old self).floor(other) }
@@ -273,6 +294,7 @@ spec fn may_board(was: Fare, now: Fare, stop: Stop, direction: Direction) -> Boo
 pub fn Atrium.duty(self, car: Car) -> Action {
   claim @allows(car, result)
   claim (result == :wait) == (@load(car) == 0)
+  claim (result is :open(_)) == @owes_stop(car)
 
   if @owes_stop(car) { return :open(@door_direction(car)) }
   if @heading(car) is some(direction) { :move(direction) } else { :wait }

@@ -34,6 +34,7 @@ data Planner { start: read Atrium, car: Car, style: Style, threats: List<Threat>
 
 // Takes the first step of the best route. It plans afresh on each turn.
 pub fn choose(atrium: Atrium, car: Car, style: Style) -> Action {
+  claim terminates
   claim atrium.allows(car, result)
 
   if first_call(atrium, car, style) is some(call) { return routes.step_toward(atrium, car, call) }
@@ -81,7 +82,7 @@ fn passes(atrium: Atrium, car: Car, call: Call) -> Bool {
 data Route { first: Call?, worth: F64 }
 
 // Tries every order of pickups from an imagined position, including making no more of them.
-fn Planner.best_route(self, position: Atrium, pickups_left: Int) -> Route {
+fn Planner.best_route(self, position: Atrium, pickups_left: Size) -> Route {
   var best = Route { first: none, worth: @worth(position) }
   if pickups_left == 0 { return best }
 

@@ -35,18 +35,43 @@ pub fn step_toward(atrium: Atrium, car: Car, call: Call) -> Action {
 
 // Drives the car until it has opened for the call, and returns the turn on which it did.
 pub fn answer(edit imagined: Atrium, car: Car, call: Call) -> Turn {
+  claim terminates
+
   loop {
+    // Each turn lets a rider off, or else uses up one of the floors to go.
+    decreases (imagined.undelivered(), floors_to_go(imagined, car, call))
+
+    spec before = imagined
     turn = imagined.turn
     is_there = can_answer(imagined, car, call)
     imagined.act(car, step_toward(imagined, car, call))
     imagined.end_turn()
     if is_there { return turn }
+    prove if before.owes_stop(car) { imagined.undelivered() < before.undelivered() }
+    prove if not before.owes_stop(car) { imagined.fares == before.fares }
+    prove if before.load(car) == 0 { before.floor(car) != call.floor }
+    prove if not before.owes_stop(car) {
+      floors_to_go(imagined, car, call) < floors_to_go(before, car, call)
+    }
+  }
+}
+
+spec fn floors_to_go(atrium: Atrium, car: Car, call: Call) -> Int {
+  if atrium.load(car) > 0 {
+    atrium.floors_ahead(car)
+  } else {
+    (call.floor - atrium.floor(car)).abs()
   }
 }
 
 // Drives the car until it's empty.
 pub fn finish(edit imagined: Atrium, car: Car) {
+  claim terminates
+  claim imagined.load(car) == 0
+
   while imagined.load(car) > 0 {
+    decreases (imagined.undelivered(), imagined.floors_ahead(car))
+
     imagined.act(car, imagined.duty(car))
     imagined.end_turn()
   }

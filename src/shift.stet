@@ -36,6 +36,7 @@ pub fn Shift.new(guests: [Guest]) -> Shift {
 
 // Plays one turn, or fails with a Refusal if the player's action is against the rules.
 pub fn Shift.play(edit self, action: Action) {
+  claim terminates
   claim succeeds == (old @atrium).allows(:you, action)
   claim if fails { identical(self, old self) }
 
