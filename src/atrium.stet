@@ -123,6 +123,14 @@ pub spec fn Atrium.floors_ahead(self, car: Car) -> Int {
   0
 }
 
+// Returns the most turns that the car could need to deliver its riders, if nobody else boards.
+pub spec fn Atrium.turns_owed(self, car: Car) -> Int {
+  claim 0 <= result <= 11
+  claim (result == 0) == (@load(car) == 0)
+
+  @floors_ahead(car) + @load(car)
+}
+
 pub spec fn Atrium.undelivered(self) -> Int {
   @fares.count(fare => fare.status is not :delivered(_, _))
 }
@@ -403,6 +411,25 @@ spec fn opens_for(guest: Guest, car: Car, before: Atrium, actions: [Action; 3]) 
   before.turn <= 60
     and before.floor(car) == guest.from
     and actions[Int(car)] == :open(if guest.to > guest.from { :up } else { :down })
+}
+
+// After the bell, each turn of duty brings a car closer to being empty.
+pub proof fn duty_pays_off(before: Atrium, after: Atrium, actions: [Action; 3], car: Car) {
+  require before.turn > 60,
+    after.carries_out(before, actions),
+    actions[Int(car)] == before.duty(car)
+  claim after.turns_owed(car) <= max(before.turns_owed(car) - 1, 0)
+
+  prove every i in 0..after.fares.size {
+    if after.fares[i].rides(car) { before.fares[i] == after.fares[i] }
+  }
+
+  prove after.load(car) <= before.load(car)
+  prove if before.owes_stop(car) { after.load(car) < before.load(car) }
+  prove after.floors_ahead(car) <= before.floors_ahead(car)
+  prove if before.load(car) > 0 and not before.owes_stop(car) {
+    after.floors_ahead(car) < before.floors_ahead(car)
+  }
 }
 
 // A tip is fixed when the guest boards, and paid when they're delivered.

@@ -23,15 +23,31 @@ fn main() -> u8 {
 }
 
 fn play(seed: Int) {
+  // Whatever is typed, turns are shown one after another, for at most 11 turns past the bell. The
+  // report comes once everyone who could be delivered has been.
+  claim before show(atrium) {
+    atrium.turn == show.calls.size + 1 and atrium.turn <= 61 + 11
+  }
+
+  claim if succeeds { report.write called }
+  claim before report.write(atrium) {
+    atrium.turn <= 61 + 11 and every fare in atrium.fares {
+      fare.status is :delivered(_, _) or (fare.status is :waiting and atrium.turn > 60)
+    }
+  }
+
   Console.print("Glass Elevator Rivals, seed {seed}\n{commands.help}")
   var shift = Shift.new(guests.stream(seed)), input = io.stdin()
   show(shift.atrium)
   while not shift.is_over() {
+    invariant shift.atrium.turn + shift.turns_left() <= 61 + 11
+    invariant show.calls.size == shift.atrium.turn
+
     if not shift.atrium.is_boarding() {
       shift.carry_on()
     } else if take_turn(edit shift, edit input) is :quit {
       Console.print("You clock off. Your car finishes its stops, and the rivals work on.")
-      while not shift.is_over() { shift.carry_on() }
+      finish(edit shift)
       break
     }
 
@@ -41,11 +57,35 @@ fn play(seed: Int) {
   Console.print("\n{report.write(shift.atrium)}")
 }
 
+// Plays out the shift, with the player's car only doing its duty.
+fn finish(edit shift: Shift) {
+  claim terminates
+  claim shift.is_over()
+  claim shift.atrium.turn <= (old shift).atrium.turn + (old shift).turns_left()
+
+  while not shift.is_over() {
+    invariant shift.atrium.turn + shift.turns_left()
+      <= (old shift).atrium.turn + (old shift).turns_left()
+    decreases shift.turns_left()
+
+    shift.carry_on()
+  }
+}
+
 type Outcome = played | quit
 
 // Asks until the player makes a legal move or quits. The end of the input counts as quitting.
 fn take_turn(edit shift: Shift, edit input: io.Reader) -> Outcome {
+  // Help, mistakes and refused moves cost nothing.
+  claim if succeeds and result is :played {
+    shift.atrium.turn == (old shift).atrium.turn + 1
+  } else {
+    identical(shift, old shift)
+  }
+
   loop {
+    invariant identical(shift, old shift)
+
     Console.print(commands.prompt(shift.atrium))
     line = input.read_line() else return :quit
     match commands.parse(line, shift.atrium) {

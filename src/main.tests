@@ -72,3 +72,10 @@ test "a seed has to be a number" with scenarios {
     expect result.exit_code == 2 and result.stdout == ""
   })
 }
+
+test "a move off the end of the shaft is refused" with scenarios {
+  with_game(() => {
+    output = transcript("d\nd\nd\nd\n")
+    expect output.count("\nThe shaft ends here.\n") == 1 and output.count("\nTurn ") == 4
+  })
+}

@@ -36,6 +36,7 @@ data Planner { start: read Atrium, car: Car, style: Style, threats: List<Threat>
 pub fn choose(atrium: Atrium, car: Car, style: Style) -> Action {
   claim terminates
   claim atrium.allows(car, result)
+  claim if atrium.turn > 60 { result == atrium.duty(car) }
 
   if first_call(atrium, car, style) is some(call) { return routes.step_toward(atrium, car, call) }
   if atrium.load(car) > 0 or atrium.floor(car) == resting_floor or not atrium.is_boarding() {
@@ -83,6 +84,8 @@ data Route { first: Call?, worth: F64 }
 
 // Tries every order of pickups from an imagined position, including making no more of them.
 fn Planner.best_route(self, position: Atrium, pickups_left: Size) -> Route {
+  claim if position.turn > 60 { result.first is none }
+
   var best = Route { first: none, worth: @worth(position) }
   if pickups_left == 0 { return best }
 

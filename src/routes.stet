@@ -7,6 +7,8 @@ import ./guests { Direction, Floor, Turn }
 pub data Call { floor: Floor, direction: Direction }
 
 pub fn calls(atrium: Atrium) -> List<Call> {
+  claim if atrium.turn > 60 { result.is_empty() }
+
   var lit = List<Call>()
   if not atrium.is_boarding() { return lit }
 

@@ -1,5 +1,5 @@
 // A whole shift. Only this module holds the guests who are yet to arrive.
-import ./atrium { Action, Atrium, Car }
+import ./atrium { Action, Atrium, Car, duty_pays_off }
 import ./guests { Floor, Guest }
 import ./rivals
 
@@ -27,6 +27,7 @@ spec fn is_up_to_date(atrium: Atrium, roster: [Guest]) -> Bool {
 
 pub fn Shift.new(guests: [Guest]) -> Shift {
   claim is_permutation(result.roster, guests)
+  claim result.atrium.turn == 1
 
   roster = guests.sorted_by(guest => guest.arrives)
   var atrium = Atrium.new(starting_floors)
@@ -39,6 +40,7 @@ pub fn Shift.play(edit self, action: Action) {
   claim terminates
   claim succeeds == (old @atrium).allows(:you, action)
   claim if fails { identical(self, old self) }
+  claim if succeeds { @atrium.turn == (old @atrium).turn + 1 }
 
   // The turn comes out as it would if no other guest were ever to arrive.
   claim if succeeds { extends(@atrium, after_turn(old @atrium, action)) }
@@ -51,8 +53,23 @@ pub fn Shift.play(edit self, action: Action) {
 // Plays one turn in which the player's car only does its duty.
 pub fn Shift.carry_on(edit self) {
   claim @atrium.turn == (old @atrium).turn + 1
+  claim @turns_left() <= max((old self).turns_left() - 1, 0)
 
+  spec before = @atrium
   @play(@atrium.duty(:you)) catch _ { panic("a car's duty is always allowed") }
+  spec after = after_turn(before, before.duty(:you))
+  prove every car: Car { @atrium.turns_owed(car) == after.turns_owed(car) }
+  prove every car: Car {
+    if before.turn > 60 { after.turns_owed(car) <= max(before.turns_owed(car) - 1, 0) }
+  } by {
+    duty_pays_off(before, after, moves(before, before.duty(:you)), car)
+  }
+}
+
+// Returns the most turns that the shift could still last, if your car does its duty after the bell.
+pub spec fn Shift.turns_left(self) -> Int {
+  if @atrium.turn <= 60 { return 61 - @atrium.turn + 11 }
+  max(@atrium.turns_owed(:you), max(@atrium.turns_owed(:otis), @atrium.turns_owed(:vera)))
 }
 
 // The rivals choose without seeing the player's action, as the player does without seeing theirs.

@@ -74,6 +74,16 @@ test "after random play, every rider is home within 11 turns of the bell" {
   expect shift.atrium.tips(:vera) > shift.atrium.tips(:you)
 }
 
+test "the longest shift takes all 11 turns past the bell" {
+  riding = [5, 6, 7, 8].map(to => Guest { ..guest("Ada", 1, to), arrives: 60 })
+  var shift = Shift.new(riding)
+  for _ in 0..3 { shift.play(:move(:down)) }
+  while shift.atrium.turn < 60 { shift.play(:wait) }
+  shift.play(:open(:up))
+  while not shift.is_over() { shift.carry_on() }
+  expect shift.atrium.turn == 61 + 11 and shift.atrium.tips(:you) == 4 * 5
+}
+
 // The ledger is kept from outside, by watching who boards and who gets off on each turn.
 test "each operator is paid what their delivered guests were offering as they boarded" {
   var shift = Shift.new(guests.stream(each(0..5))), promised = Map<Int, (Car, Int)>()
