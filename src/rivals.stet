@@ -84,6 +84,7 @@ data Route { first: Call?, worth: F64 }
 
 // Tries every order of pickups from an imagined position, including making no more of them.
 fn Planner.best_route(self, position: Atrium, pickups_left: Size) -> Route {
+  proved require position.fares.size == @start.fares.size
   claim if position.turn > 60 { result.first is none }
 
   var best = Route { first: none, worth: @worth(position) }
@@ -102,6 +103,8 @@ fn Planner.best_route(self, position: Atrium, pickups_left: Size) -> Route {
 // Returns the tips to be expected from a route that ends here, less the cost of its time. Time
 // after the bell is free, as there's nothing else to do with it.
 fn Planner.worth(self, position: Atrium) -> F64 {
+  proved require position.fares.size == @start.fares.size
+
   var imagined = copy position
   routes.finish(edit imagined, @car)
 
@@ -116,6 +119,8 @@ fn Planner.worth(self, position: Atrium) -> F64 {
 }
 
 fn Planner.expected_tip(self, fare: Fare, boarded: Turn) -> F64 {
+  proved require fare.guest.arrives <= boarded
+
   call = Call { floor: fare.guest.from, direction: fare.guest.direction() }
   var tip = F64(fare.guest.tip(boarded)) * trust_per_turn.powi(boarded - @start.turn)
   for threat in @threats {

@@ -38,6 +38,7 @@ pub fn step_toward(atrium: Atrium, car: Car, call: Call) -> Action {
 // Drives the car until it has opened for the call, and returns the turn on which it did.
 pub fn answer(edit imagined: Atrium, car: Car, call: Call) -> Turn {
   claim terminates
+  claim imagined.fares.size == (old imagined).fares.size
 
   loop {
     // Each turn lets a rider off, or else uses up one of the floors to go.
@@ -69,7 +70,7 @@ spec fn floors_to_go(atrium: Atrium, car: Car, call: Call) -> Int {
 // Drives the car until it's empty.
 pub fn finish(edit imagined: Atrium, car: Car) {
   claim terminates
-  claim imagined.load(car) == 0
+  claim imagined.load(car) == 0 and imagined.fares.size == (old imagined).fares.size
 
   while imagined.load(car) > 0 {
     decreases (imagined.undelivered(), imagined.floors_ahead(car))

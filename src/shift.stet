@@ -38,6 +38,10 @@ pub fn Shift.new(guests: [Guest]) -> Shift {
 // Plays one turn, or fails with a Refusal if the player's action is against the rules.
 pub fn Shift.play(edit self, action: Action) {
   claim terminates
+
+  // The rivals' search is only three pickups deep, and no shift comes near overflowing its turn.
+  claim never panics except ["deep recursion", Atrium.end_turn]
+
   claim succeeds == (old @atrium).allows(:you, action)
   claim if fails { identical(self, old self) }
   claim if succeeds { @atrium.turn == (old @atrium).turn + 1 }
