@@ -470,4 +470,24 @@ pub proof fn tips_come_only_from_riders(before: Atrium, after: Atrium, car: Car)
     == before.tips(car) + range_list(0, before.fares.size).sum(i => {
       if before.fares[i].rides(car) { paid_to(car, after.fares[i]) } else { 0 }
     })
+
+  // Without these steps the proof only just passes, and a harmless edit can lose it.
+  spec size = before.fares.size
+  prove after.fares[size..].sum(fare => paid_to(car, fare)) == 0
+  prove after.tips(car) == after.fares[..size].sum(fare => paid_to(car, fare))
+  paid_between(before.fares, after.fares, car, size)
+}
+
+proof fn paid_between(was: [Fare], now: [Fare], car: Car, size: Int) {
+  require 0 <= size <= was.size <= now.size
+  require every i in 0..was.size {
+    was[i].rides(car) or paid_to(car, now[i]) == paid_to(car, was[i])
+  }
+
+  claim now[..size].sum(fare => paid_to(car, fare))
+    == was[..size].sum(fare => paid_to(car, fare)) + range_list(0, size).sum(i => {
+      if was[i].rides(car) { paid_to(car, now[i]) } else { 0 }
+    })
+
+  if size > 0 { paid_between(was, now, car, size - 1) }
 }
