@@ -26,6 +26,8 @@ pub table Direction | step: Int {
 pub data Guest { name: Literal, arrives: Turn, from: Floor, to: Floor, offer: Tip } where from != to
 
 pub fn Guest.direction(self) -> Direction {
+  claim (@to - @from) * result.step > 0
+
   if @to > @from { :up } else { :down }
 }
 
@@ -39,9 +41,17 @@ pub fn Guest.tip(self, boarded: Turn) -> Tip {
 }
 
 // Returns all of a shift's guests, in order of arrival.
-pub fn stream(seed: Int) -> List<Guest> {
+pub fn stream(seed: Int) -> List<Guest> uses nothing {
+  claim never panics
+  claim result.size == 36 and result.count(guest => guest.arrives == 1) == 4
+  claim every guest in result { guest.arrives <= 57 and is_usual_offer(guest.offer) }
+
   var rng = random.new(seed), guests = List<Guest>()
   for position, name in rng.sample(names, names.size) {
+    invariant guests.size == position
+    invariant guests.count(guest => guest.arrives == 1) == min(position, 4)
+    invariant every guest in guests { guest.arrives <= 57 and is_usual_offer(guest.offer) }
+
     arrives = if position < early_guests { 1 } else { rng.between(2, last_arrival) }
     (from, to) = draw_trip(edit rng)
     guests.push(Guest { name, arrives, from, to, offer: draw_offer(edit rng) })
@@ -53,6 +63,8 @@ pub fn stream(seed: Int) -> List<Guest> {
 
 // Half of all trips start or end in the lobby, and the others are between upper floors.
 fn draw_trip(edit rng: random.Rng) -> (Floor, Floor) {
+  claim result.0 != result.1
+
   upper = rng.between(lobby + 1, top_floor)
   match rng.below(4) {
     0 => (lobby, upper)
@@ -67,5 +79,9 @@ fn draw_trip(edit rng: random.Rng) -> (Floor, Floor) {
 // An offer has nothing to do with the length of the trip, which is what makes some fares awkward.
 // One guest in six is a big tipper, who's worth a race.
 fn draw_offer(edit rng: random.Rng) -> Tip {
+  claim is_usual_offer(result)
+
   if rng.below(6) == 0 { rng.between(11, 15) } else { rng.between(2, 7) }
 }
+
+spec fn is_usual_offer(offer: Int) -> Bool { 2 <= offer <= 7 or 11 <= offer <= 15 }

@@ -27,3 +27,43 @@ test "every trip between two floors turns up" {
 
   expect trips.size == 8 * 7
 }
+
+// These are 18,000 guests. The seeds are fixed, so the shares below are the same on every run.
+fn many_guests() -> List<Guest> { List.filled_by(500, seed => stream(seed)).flatten() }
+
+// Says whether a count is within four standard deviations of its share of the total.
+fn is_about(count: Int, share: F64, total: Int) -> Bool {
+  expected = share * F64(total)
+  (F64(count) - expected).abs() <= 4.0 * (expected * (1.0 - share)).sqrt()
+}
+
+test "one guest in six offers $11 to $15, and the others $2 to $7, however long the trip" {
+  guests = many_guests()
+  for is_long in [false, true] {
+    group = guests.filter(guest => ((guest.to - guest.from).abs() >= 4) == is_long)
+    for offer in 1..=15 {
+      share = match offer {
+        2..=7 => 5.0 / 6.0 / 6.0
+        11..=15 => 1.0 / 6.0 / 5.0
+        else => 0.0
+      }
+
+      expect is_about(group.count(guest => guest.offer == offer), share, group.size)
+    }
+
+    expect is_about(group.count(guest => guest.offer >= 11), 1.0 / 6.0, group.size)
+  }
+}
+
+test "half of all trips start or end on floor 1" {
+  guests = many_guests()
+  expect is_about(guests.count(guest => guest.from == 1), 0.25, guests.size)
+  expect is_about(guests.count(guest => guest.to == 1), 0.25, guests.size)
+}
+
+test "the later guests are spread over turns 2 to 57" {
+  later = many_guests().filter(guest => guest.arrives > 1)
+  for turn in 2..=57 {
+    expect is_about(later.count(guest => guest.arrives == turn), 1.0 / 56.0, later.size)
+  }
+}
