@@ -182,14 +182,7 @@ pub fn Atrium.act(edit self, car: Car, action: Action) {
   claim @turn == old @turn and @fares.size == (old @fares).size
 
   claim @floor(car) == (old self).floor(car) + floors_moved(action)
-
-  // Guests get on and off only through open doors.
-  claim if action is :open(direction) {
-    stop = Stop { car, floor: @floor(car), turn: @turn }
-    every i, was in old @fares { may_board(after_stop(was, stop), @fares[i], stop, direction) }
-  } else {
-    @fares == old @fares
-  }
+  claim @has_acted(old self, car, action)
 
   // Open doors let off everyone who wants this floor, and leave nobody behind while there's room.
   claim if action is :open(_) { not @owes_stop(car) }
@@ -199,15 +192,12 @@ pub fn Atrium.act(edit self, car: Car, action: Action) {
       or every fare in @fares { not fare.waits_at(@floor(car), direction) }
   }
 
-  claim if action is :open(direction) { keeps_queue(old @fares, @fares, @floor(car), direction) }
-
   claim if action is :open(_) and (old self).owes_stop(car) {
     @undelivered() < (old self).undelivered()
   }
 
   // One car's action does nothing to another car, or to its riders.
   claim every other: Car { other == car or @floor(other) == (old self).floor(other) }
-  claim every other: Car { other == car or @load(other) == (old self).load(other) }
   claim every i in 0..@fares.size {
     was = (old @fares)[i]
     @fares[i] == was or was.rides(car) or (was.status is :waiting and @fares[i].rides(car))
@@ -222,6 +212,29 @@ pub fn Atrium.act(edit self, car: Car, action: Action) {
     }
     :wait => {}
   }
+}
+
+// Says whether this is just what comes of one car's action. Guests get on and off only through open
+// doors, and board in the order of their queue.
+spec fn Atrium.has_acted(self, before: Atrium, car: Car, action: Action) -> Bool {
+  opaque
+  stop = Stop { car, floor: before.floor(car), turn: before.turn }
+  @fares.size == before.fares.size
+    and @floor(car) == before.floor(car) + floors_moved(action)
+    and (every other: Car {
+      other == car or (@floor(other) == before.floor(other) and @load(other) == before.load(other))
+    })
+    and if action is :open(direction) {
+      (every i, was in before.fares {
+        may_board(after_stop(was, stop), @fares[i], stop, direction)
+      })
+        and keeps_queue(before.fares, @fares, stop.floor, direction)
+        and (before.turn > 60
+          or @load(car) == 4
+          or every fare in @fares { not fare.waits_at(stop.floor, direction) })
+    } else {
+      @fares == before.fares
+    }
 }
 
 spec fn floors_moved(action: Action) -> Int {
@@ -343,12 +356,44 @@ pub fn Atrium.play_turn(edit self, actions: [Action; 3]) {
 
   [first, second, third] = @pick_order() else panic("there are three cars")
   prove first != second and first != third and second != third
+
+  // Part of the way through, it's as if the cars that have yet to act had chosen to wait.
+  spec start = self
+  spec two_actions = with_wait(actions, third)
+  spec one_action = with_wait(two_actions, second)
   @act(first, actions[Int(first)])
+  proof one_more_car(start, start, self, one_action, first)
   prove @allows(second, actions[Int(second)]) and @allows(third, actions[Int(third)])
+  spec after_one = self
   @act(second, actions[Int(second)])
+  proof one_more_car(start, after_one, self, two_actions, second)
   prove @allows(third, actions[Int(third)])
+  spec after_two = self
   @act(third, actions[Int(third)])
+  proof one_more_car(start, after_two, self, actions, third)
   @end_turn()
+}
+
+spec fn with_wait(actions: [Action; 3], car: Car) -> [Action; 3] {
+  match car {
+    :you => [:wait, actions[1], actions[2]]
+    :otis => [actions[0], :wait, actions[2]]
+    :vera => [actions[0], actions[1], :wait]
+  }
+}
+
+// A turn's rules are kept when one more car acts, as long as those before it had the earlier pick.
+proof fn one_more_car(start: Atrium, was: Atrium, now: Atrium, actions: [Action; 3], car: Car) {
+  spec earlier = with_wait(actions, car)
+
+  require was.turn == start.turn and now.has_acted(was, car, actions[Int(car)])
+  require was.carries_out(start, earlier) and was.boards_in_order(start, earlier)
+  require every other: Car {
+    earlier[Int(other)] == :wait or start.picks_before(other, car)
+  }
+
+  claim now.carries_out(start, actions)
+  claim now.boards_in_order(start, actions)
 }
 
 // Says whether every car has done just what its operator chose in the position `before`.
