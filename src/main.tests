@@ -1,5 +1,7 @@
 // These tests run the real main on a simulated machine.
 import server/scenarios { becomes_true, run_command, start_command }
+import ./atrium { Action }
+import ./rivals
 
 fn with_game(scene: fn()) { scenarios.run(main, autostart: false, scene) }
 
@@ -77,5 +79,107 @@ test "a move off the end of the shaft is refused" with scenarios {
   with_game(() => {
     output = transcript("d\nd\nd\nd\n")
     expect output.count("\nThe shaft ends here.\n") == 1 and output.count("\nTurn ") == 4
+  })
+}
+
+test "seed 1 leads to the position in README.md" with scenarios {
+  with_game(() => {
+    position = """
+      Otis picked up Ned, Ida.
+      New: Jo on 4.
+      Turn 4 of 60
+          You $0     Otis $0    Vera $0    Waiting
+      8 |    :     |    :     |    :     | Max v1 $3
+      7 |    :     |    :     | [  ....] |
+      6 | [  6...] |    :     |          |
+      5 |          |    :     |          | Liv v3 $6
+      4 |          |    :     |          | Jo ^5 $15
+      3 |          | [^ 58..] |          |
+      2 |          |          |          | Kai v1 $2
+      1 |          |          |          |
+      Your move (o open, w wait):
+      """
+    expect transcript("u\no\n\n").contains(position)
+  })
+}
+
+table typed(action: Action) -> Str {
+  :move(:up)   => "u"
+  :move(:down) => "d"
+  :open(:up)   => "ou"
+  :open(:down) => "od"
+  :wait        => "w"
+}
+
+// The claims are about a Shift, so this ties them to the game that's really played.
+test "the program plays the seed's guests and the typed moves, and shows every turn"
+    with scenarios {
+  seed = each(-1, 2)
+  var shift = Shift.new(guests.stream(seed)), input = "", expected = ""
+  loop {
+    for line in news.last_turn(shift.atrium) { expected.add("\n{line}") }
+    expected.add("\n{shafts.draw(shift.atrium)}\n")
+    if shift.is_over() { break }
+
+    action = rivals.choose(shift.atrium, :you, :steady)
+    if shift.atrium.turn <= 60 {
+      expected.add("{commands.prompt(shift.atrium)}\n")
+      input.add("{typed(action)}\n")
+    }
+
+    shift.play(action)
+  }
+
+  with_game(() => {
+    expect run_command("--seed={seed}", input: input).stdout
+      == "Glass Elevator Rivals, seed {seed}\n{commands.help}\n{expected}\n{report.write(shift.atrium)}\n"
+  })
+}
+
+test "quitting comes to the same as pressing Enter to the end" with scenarios {
+  with_game(() => {
+    (_, some(ending)) =
+      transcript("u\no\nq\n").cut_text("The shift is over") else panic("no report")
+    expect transcript("u\no\n" + "\n".repeat(58)).ends_with(ending)
+  })
+}
+
+// These were recorded from the program. They change with the guests that a seed draws and with how
+// the rivals plan, so record them again only when one of those is meant to change.
+const recorded_shifts: List<(Int, Text)> = [
+  (
+    1,
+    """
+      Otis       $87      17           5.6            18
+      Vera       $67      12           5.7            30
+      You        $18       5           5.0             8
+      Left waiting: Gia (waited 21), Pia (waited 4).
+      """,
+  ),
+  (
+    2,
+    """
+      Otis       $85      15           3.7            12
+      Vera       $71      17           4.1            14
+      You         $4       1           5.0             5
+      Left waiting: Tia (waited 9), Liv (waited 6), Pia (waited 5).
+      """,
+  ),
+  (
+    3,
+    """
+      Vera       $74      12           3.3            12
+      Otis       $63      17           4.9            16
+      You        $35       6           1.7             5
+      Left waiting: Dev (waited 19).
+      """,
+  ),
+]
+
+test "a seed and its moves give the shift that was recorded" with scenarios {
+  (seed, results) = each(recorded_shifts)
+  with_game(() => {
+    moves = "u\no\n\n\nd\nd\nod\n\n".repeat(40)
+    expect run_command("--seed {seed}", input: moves).stdout.contains(results)
   })
 }
