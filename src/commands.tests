@@ -33,3 +33,9 @@ test "the prompt offers only what's legal and useful" {
   drive(edit atrium, :you, [:move(:up)])
   expect prompt(atrium) == "Your move (o open, w wait):"
 }
+
+test "the prompt doesn't offer to open a full car" {
+  var atrium = scene([4, 1, 8], List.filled(5, guest("Ada", 4, 6)))
+  drive(edit atrium, :you, [:open(:up)])
+  expect prompt(atrium) == "Your move (u up, w wait):"
+}

@@ -31,6 +31,26 @@ test "it's no snatch if the nearby car is committed the other way" {
   expect last_turn(atrium) == ["Vera picked up Ada."]
 }
 
+test "a car that's going the guest's way is snatched from until it has passed their floor" {
+  (floors_up, line) = each(
+    (1, "Vera picked up Ada."),
+    (2, "Vera snatched Ada from under your nose!"),
+    (3, "Vera snatched Ada from under your nose!"),
+    (4, "Vera picked up Ada."),
+  )
+  var atrium = scene([1, 8, 4], [guest("Ada", 4, 6), guest("Bo", 1, 8)])
+  drive(edit atrium, :you, [Action.open(:up)] + List.filled(floors_up, Action.move(:up)))
+  drive(edit atrium, :vera, [:open(:up)])
+  expect last_turn(atrium) == [line]
+}
+
+test "it's no snatch if the nearby car is full" {
+  var atrium = scene([3, 8, 4], List.filled(4, guest("Bo", 3, 8)) + [guest("Ada", 4, 6)])
+  drive(edit atrium, :you, [:open(:up)])
+  drive(edit atrium, :vera, [:open(:up)])
+  expect last_turn(atrium) == ["Vera picked up Ada."]
+}
+
 test "the bell rings after turn 60" {
   var atrium = scene([1, 1, 1], [])
   drive(edit atrium, :you, List.filled(59, Action.wait))

@@ -42,3 +42,18 @@ test "an idle rival heads for the middle, and rests there" {
   expect choose(atrium, :otis, :steady) == :move(:down)
   expect choose(atrium, :vera, :snatcher) == :wait
 }
+
+// Your rider keeps you out of the race.
+test "a rival sets out for three poor fares on one sweep, when no two would pay" {
+  fares = [5, 6, 7].map(from => guest("Bo", from, 8, offer: 2))
+  var start = scene([2, 1, 4], [guest("Ada", 2, 1)])
+  start.act(:you, :open(:down))
+  for left_out in 0..=3 {
+    var atrium = copy start
+    for at, fare in fares {
+      if at != left_out { atrium.admit(fare) }
+    }
+
+    expect choose(atrium, :vera, :snatcher) == if left_out == 3 { :move(:up) } else { :wait }
+  }
+}

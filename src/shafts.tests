@@ -20,3 +20,9 @@ test "the picture shows each car's stops, each queue and the tips so far" {
       |          |          |          | Fay ^3 $14  Jo ^8 $1
     """
 }
+
+test "a car that's going down shows its nearest stop first" {
+  var atrium = scene([8, 1, 1], [guest("Ada", 8, 2), guest("Bo", 8, 6)])
+  drive(edit atrium, :you, [:open(:down)])
+  expect draw_car(atrium, :you) == "[v 62..]"
+}
