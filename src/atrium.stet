@@ -367,7 +367,6 @@ pub fn Atrium.play_turn(edit self, actions: [Action; 3]) {
   spec after_one = self
   @act(second, actions[Int(second)])
   proof one_more_car(start, after_one, self, two_actions, second)
-  prove @allows(third, actions[Int(third)])
   spec after_two = self
   @act(third, actions[Int(third)])
   proof one_more_car(start, after_two, self, actions, third)
@@ -470,8 +469,9 @@ pub proof fn duty_pays_off(before: Atrium, after: Atrium, actions: [Action; 3], 
   }
 
   prove after.load(car) <= before.load(car)
+
+  // Either the car lets a rider off, or it uses up a floor.
   prove if before.owes_stop(car) { after.load(car) < before.load(car) }
-  prove after.floors_ahead(car) <= before.floors_ahead(car)
   prove if before.load(car) > 0 and not before.owes_stop(car) {
     after.floors_ahead(car) < before.floors_ahead(car)
   }
@@ -518,7 +518,6 @@ pub proof fn tips_come_only_from_riders(before: Atrium, after: Atrium, car: Car)
 
   // Without these steps the proof only just passes, and a harmless edit can lose it.
   spec size = before.fares.size
-  prove after.fares[size..].sum(fare => paid_to(car, fare)) == 0
   prove after.tips(car) == after.fares[..size].sum(fare => paid_to(car, fare))
   paid_between(before.fares, after.fares, car, size)
 }

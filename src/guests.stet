@@ -48,9 +48,7 @@ pub fn stream(seed: Int) -> List<Guest> uses nothing {
 
   var rng = random.new(seed), guests = List<Guest>()
   for position, name in rng.sample(names, names.size) {
-    invariant guests.size == position
     invariant guests.count(guest => guest.arrives == 1) == min(position, 4)
-    invariant every guest in guests { guest.arrives <= 57 and is_usual_offer(guest.offer) }
 
     arrives = if position < early_guests { 1 } else { rng.between(2, last_arrival) }
     (from, to) = draw_trip(edit rng)

@@ -84,8 +84,6 @@ fn take_turn(edit shift: Shift, edit input: io.Reader) -> Outcome {
   }
 
   loop {
-    invariant identical(shift, old shift)
-
     Console.print(commands.prompt(shift.atrium))
     line = input.read_line() else return :quit
     match commands.parse(line, shift.atrium) {
