@@ -14,6 +14,8 @@ SPEC.md is a short brief, so these were decided without the owner.
 5. I always have a legal move, and a move that's refused costs me nothing.
 6. A tip is paid once, to the operator who delivered the guest, and it's what the guest was offering when they boarded.
 7. The same seed and the same moves give the same shift.
+8. All three cars act at once. Every move that's chosen is carried out, and no rival's move depends on mine of the same turn.
+9. A shift always ends, at most 11 turns after the bell. It never ends with a rider aboard, or before the bell with a guest still to be delivered.
 
 ## Other rules
 - A shift has 36 guests. Four are there at the start, and the rest arrive on turns 2 to 57.
@@ -28,5 +30,5 @@ SPEC.md is a short brief, so these were decided without the owner.
 - A shift ends before the bell if every guest has been delivered.
 - A wait runs from arriving to boarding, or to the bell for a guest who's left waiting.
 - Operators with equal tips tie.
-- A pickup is called a snatch if another car with room was within a floor, and wasn't committed the other way. It pays nothing extra.
+- A pickup is called a snatch if, at the end of that turn, another car with room is within a floor, and isn't committed the other way or to going on away from that floor. It pays nothing extra.
 - A rival with nothing worth fetching rests on floor 4.

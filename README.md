@@ -47,14 +47,41 @@ For any list of guests and any moves:
 - Every guest is yet to arrive, waiting, riding one car or delivered, in that order. Each appears on
   their turn, boards only at their own floor, and gets off only at the one they want.
 - No rider is ever carried away from their floor, and no car holds more than four.
-- Open doors let off every rider for that floor. Until the bell, they leave nobody behind who's
-  going that way while there's room.
-- Guests who are yet to arrive have no effect on a turn, so rivals can't plan around them.
-- Rivals make only legal moves. You always have one, only illegal ones are refused, and a refusal
-  changes nothing.
-- A shift never ends with a rider aboard.
+- On every turn, each of the three cars does just what its operator chose. Open doors let off every
+  rider for that floor. Until the bell, they leave nobody behind who's going that way while there's
+  room.
+- Guests board in order of arrival. Cars that open together fill up in order: the one with fewest
+  riders at the start of the turn, then the one with least in tips, then You, Otis and Vera.
+- A rival's move comes from the position at the start of the turn and their own style, which is
+  steady for Otis and snatching for Vera. So it can't depend on your move of that turn, or on guests
+  who are yet to arrive.
+- Rivals make only legal moves. You always have one, and only illegal ones are refused. A refusal,
+  help or a mistyped command changes nothing.
+- An operator's tips are exactly what the guests they delivered were offering as they boarded. No
+  tip is paid twice or taken back. The report names a sole winner just when one operator has the
+  most, and names that one.
+- Until the bell, a shift is over just when every guest has been delivered, and after it just when
+  every car is empty.
+- The rivals' planning always ends, and playing a turn can't crash. No more than 11 turns are played
+  after the bell, and the report never comes with a rider aboard.
+
+For any seed, there are 36 guests. Four are there on turn 1, the rest arrive by turn 57, and each
+offers $2 to $7 or $11 to $15.
+
+### Where the proofs stop
+- They're about the state of the game. Of all that's printed, they cover only the winner's line.
+- They show that the rivals' moves are legal and blind to yours, and not that they're good ones.
+- They don't say how long a turn takes, or that your input ever comes.
 
 ## What's only tested
-Adding up the tips, who has first pick, the order of a queue, how well the rivals plan, that a
-shift does end, that a seed replays, reading your commands, and all that's printed. The ranges of
-numbers, such as a guest's floors and offer, are checked at run time where they aren't proved.
+- That the program plays the seed's guests and the moves that you typed, from the right starting
+  floors, and doesn't report before the last guest has arrived.
+- That a seed replays, and the odds of each offer, trip and arrival.
+- How the rivals plan, and what their two styles do. Three recorded shifts catch most changes there.
+- Reading your commands, and the rest of what's printed: the shafts, the news, the prompt, and the
+  report's table, waiting times and ties.
+
+## What's checked at run time
+That the turn counter doesn't overflow, and that the rivals' search, which is three pickups deep,
+doesn't run out of stack. These are the two exceptions to "can't crash". The numbers that are worked
+out for printing are also checked, where they aren't proved to be in range.
