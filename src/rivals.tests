@@ -57,3 +57,12 @@ test "a rival sets out for three poor fares on one sweep, when no two would pay"
     expect choose(atrium, :vera, :snatcher) == if left_out == 3 { :move(:up) } else { :wait }
   }
 }
+
+test "the snatcher opens for a big tipper at her door, and doesn't save them for later" {
+  var atrium = scene([4, 1, 8], [guest("Sam", 7, 8, offer: 1), guest("Cy", 8, 1, offer: 14)])
+  for _ in 0..6 {
+    drive(edit atrium, :vera, [choose(atrium, :vera, :snatcher)])
+  }
+
+  expect riders(atrium, :vera) == "Cy"
+}
