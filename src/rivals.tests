@@ -1,3 +1,5 @@
+import random
+import ./guests { Direction, Guest }
 import ./scenes { drive, guest, riders, scene }
 
 test "a rival takes the good fare and leaves the awkward one" {
@@ -65,4 +67,32 @@ test "the snatcher opens for a big tipper at her door, and doesn't save them for
   }
 
   expect riders(atrium, :vera) == "Cy"
+}
+
+// Draws a position late or early in a shift, with a few of a seed's guests waiting.
+fn drawn_scene(seed: Int) -> Atrium {
+  var rng = random.new(seed)
+  var atrium = scene([rng.between(1, 8), rng.between(1, 8), rng.between(1, 8)], [])
+  drive(edit atrium, :you, List.filled(rng.below(55), Action.wait))
+  for drawn in guests.stream(seed).first_items(rng.between(1, 5)) {
+    atrium.admit(Guest { ..drawn, arrives: max(atrium.turn - rng.below(9), 1) })
+  }
+
+  // Each car takes on whoever is at its floor, so some start out committed.
+  atrium.play_turn([:open(:up), :open(:down), :open(:up)])
+  atrium
+}
+
+// The other cars stand still and nobody arrives, so a rival has no reason to change their mind.
+test "a rival who sets out for a guest doesn't turn back or stop before opening the doors" {
+  (car, style) = each((Car.otis, Style.steady), (Car.vera, Style.snatcher))
+  var atrium = drawn_scene(each(0..1000)), set_out: Direction? = none
+  while not routes.calls(atrium).is_empty() {
+    action = choose(atrium, car, style)
+    if set_out is some(direction) { expect action == :move(direction) or action is :open(_) }
+
+    is_fetching = first_call(atrium, car, style) is not none
+    set_out = if is_fetching and action is :move(direction) { direction } else { none }
+    drive(edit atrium, car, [action])
+  }
 }
