@@ -31,4 +31,6 @@ SPEC.md is a short brief, so these were decided without the owner.
 - A wait runs from arriving to boarding, or to the bell for a guest who's left waiting.
 - Operators with equal tips tie.
 - A pickup is called a snatch if, at the end of that turn, another car with room is within a floor, and isn't committed the other way or to going on away from that floor. It pays nothing extra.
+- A rival who has set out for a guest turns back only if a guest arrives or another car acts.
+- Vera counts a tip as half as much again if she can beat you to the guest, and has at most three turns to do it in.
 - A rival with nothing worth fetching rests on floor 4.

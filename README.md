@@ -77,7 +77,8 @@ offers $2 to $7 or $11 to $15.
 - That the program plays the seed's guests and the moves that you typed, from the right starting
   floors, and doesn't report before the last guest has arrived.
 - That a seed replays, and the odds of each offer, trip and arrival.
-- How the rivals plan, and what their two styles do. Three recorded shifts catch most changes there.
+- How the rivals plan, and what their two styles do. In 1,000 drawn positions, a rival who sets out
+  for a guest keeps going. Three recorded shifts catch most other changes there.
 - Reading your commands, and the rest of what's printed: the shafts, the news, the prompt, and the
   report's table, waiting times and ties.
 

@@ -150,10 +150,10 @@ const recorded_shifts: List<(Int, Text)> = [
   (
     1,
     """
-      Otis       $87      17           5.6            18
-      Vera       $67      12           5.7            30
-      You        $18       5           5.0             8
-      Left waiting: Gia (waited 21), Pia (waited 4).
+      Vera       $78      16           4.9            10
+      Otis       $73      14           4.2            13
+      You        $25       5           5.2            19
+      Left waiting: Pia (waited 4).
       """,
   ),
   (

@@ -17,8 +17,9 @@ const trust_per_turn = 0.93
 const odds_behind_passing_car = 0.2
 const odds_behind_other_car = 0.6
 
-// A guest is snatched if the player would have come within this many turns.
-const snatch_margin = 2
+// A guest is under the player's nose if a rival has at most this many turns to get there first. It
+// counts from now and not from the pickup, so that putting a pickup off never makes it worth more.
+const snatch_reach = 3
 
 // `turn_cost` is the dollars that a turn has to earn to be worth spending, and `spite` multiplies
 // the tip of a guest who can be snatched from the player.
@@ -128,7 +129,7 @@ fn Planner.expected_tip(self, fare: Fare, boarded: Turn) -> F64 {
 
     if boarded > threat.beaten_by {
       tip *= if threat.is_passing { odds_behind_passing_car } else { odds_behind_other_car }
-    } else if threat.car == :you and threat.beaten_by - boarded <= snatch_margin {
+    } else if threat.car == :you and threat.beaten_by - @start.turn <= snatch_reach {
       tip *= @style.spite
     }
   }
