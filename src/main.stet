@@ -83,6 +83,13 @@ fn take_turn(edit shift: Shift, edit input: io.Reader) -> Outcome {
     identical(shift, old shift)
   }
 
+  // The only move that's ever tried is the latest command, in the position that it was typed for.
+  claim before Shift.play(position, action) {
+    identical(position, old shift)
+      and last commands.parse returned some(:play(typed))
+      and typed == action
+  }
+
   loop {
     Console.print(commands.prompt(shift.atrium))
     line = input.read_line() else return :quit
