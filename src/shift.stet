@@ -56,6 +56,7 @@ pub fn Shift.play(edit self, action: Action) {
 
 // Plays one turn in which the player's car only does its duty.
 pub fn Shift.carry_on(edit self) {
+  claim never panics except ["deep recursion", Atrium.end_turn]
   claim @atrium.turn == (old @atrium).turn + 1
   claim @turns_left() <= max((old self).turns_left() - 1, 0)
 
