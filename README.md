@@ -63,7 +63,8 @@ For any list of guests and any moves:
 - Until the bell, a shift is over just when every guest has been delivered, and after it just when
   every car is empty.
 - The rivals' planning always ends, and playing a turn can't crash. No more than 11 turns are played
-  after the bell, and the report never comes with a rider aboard.
+  after the bell. The report never comes with a rider aboard, or before the bell unless all 36 guests
+  have been delivered.
 
 For any seed, there are 36 guests. Four are there on turn 1, the rest arrive by turn 57, and each
 offers $2 to $7 or $11 to $15.
@@ -74,13 +75,13 @@ offers $2 to $7 or $11 to $15.
 - They don't say how long a turn takes, or that your input ever comes.
 
 ## What's only tested
-- That the program plays the seed's guests and the moves that you typed, from the right starting
-  floors, and doesn't report before the last guest has arrived.
+- That the 36 guests are the seed's, and that the cars start on the right floors.
+- That your car acts as if you'd pressed Enter, once you've quit.
 - That a seed replays, and the odds of each offer, trip and arrival.
 - How the rivals plan, and what their two styles do. In 1,000 drawn positions, a rival who sets out
   for a guest keeps going. Three recorded shifts catch most other changes there.
-- Reading your commands, and the rest of what's printed: the shafts, the news, the prompt, and the
-  report's table, waiting times and ties.
+- Which command a line stands for, and the rest of what's printed: the shafts, the news, the prompt,
+  and the report's table, waiting times and ties.
 
 ## What's checked at run time
 That the turn counter doesn't overflow, and that the rivals' search, which is three pickups deep,

@@ -36,12 +36,16 @@ fn play(seed: Int) {
     }
   }
 
+  // The report comes before the bell only if all 36 guests have arrived.
+  claim before report.write(atrium) { atrium.turn > 60 or atrium.fares.size == 36 }
+
   Console.print("Glass Elevator Rivals, seed {seed}\n{commands.help}")
   var shift = Shift.new(guests.stream(seed)), input = io.stdin()
   show(shift.atrium)
   while not shift.is_over() {
     invariant shift.atrium.turn + shift.turns_left() <= 61 + 11
     invariant show.calls.size == shift.atrium.turn
+    invariant shift.guest_count() == 36
 
     if not shift.atrium.is_boarding() {
       shift.carry_on()
@@ -60,7 +64,7 @@ fn play(seed: Int) {
 // Plays out the shift, with the player's car only doing its duty.
 fn finish(edit shift: Shift) {
   claim terminates
-  claim shift.is_over()
+  claim shift.is_over() and shift.guest_count() == (old shift).guest_count()
   claim shift.atrium.turn <= (old shift).atrium.turn + (old shift).turns_left()
 
   while not shift.is_over() {
@@ -76,6 +80,8 @@ type Outcome = played | quit
 
 // Asks until the player makes a legal move or quits. The end of the input counts as quitting.
 fn take_turn(edit shift: Shift, edit input: io.Reader) -> Outcome {
+  claim shift.guest_count() == (old shift).guest_count()
+
   // Help, mistakes and refused moves cost nothing.
   claim if succeeds and result is :played {
     shift.atrium.turn == (old shift).atrium.turn + 1

@@ -25,6 +25,9 @@ spec fn is_up_to_date(atrium: Atrium, roster: [Guest]) -> Bool {
   every i in atrium.fares.size..roster.size { roster[i].arrives > atrium.turn }
 }
 
+// Counts all of the shift's guests, including those who are yet to arrive.
+pub spec fn Shift.guest_count(self) -> Int { @roster.size }
+
 pub fn Shift.new(guests: [Guest]) -> Shift {
   claim is_permutation(result.roster, guests)
   claim result.atrium.turn == 1
