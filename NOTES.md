@@ -2,9 +2,11 @@
 
 ## Open questions
 SPEC.md is a short brief, so these were decided without the owner.
-- **When does a shift end?** The bell rings after a fixed number of turns. Nobody boards after it, but every rider is still delivered. So a guest whom nobody wanted can end the shift still waiting.
-- **Can an operator turn a guest away?** No. Open doors take everyone who's going the car's way, as far as there's room. The only way to avoid an awkward fare is not to open for it.
+- **When does a shift end?** The bell rings after a fixed number of turns. Nobody boards after it, but every rider is still delivered. So a guest whom nobody wanted can end the shift still waiting, as one does in most shifts. The alternative is to play on until everyone is delivered.
+- **Can an operator turn a guest away?** No. Open doors take everyone who's going the car's way, as far as there's room. The only way to avoid an awkward fare is not to open for it. As your last rider gets off, you can do that by opening for the other direction, even if nobody's going that way. The prompt doesn't offer that, and the rivals never do it. Should it be offered and used, or refused?
 - **Who wins when two cars open for the same guests?** The emptier car, then the operator with less in tips, and then You, Otis and Vera, in that order.
+- **Should your car take on guests after you quit?** It does, whenever it opens to let a rider off, and you're paid for them. With seed 70, `o` and then `q` delivers five more guests than were aboard. The alternative is to let riders off and take nobody.
+- **Is it a snatch if the other car wasn't coming?** The news says so for any car that's near and free, even one that has just left the floor, or couldn't have opened before the bell. The alternative is to count only a car that was closing in.
 
 ## Rules that must always hold
 1. Every guest is yet to arrive, waiting, riding one car or delivered, and goes through those in that order. Nobody is lost or turns up twice.
@@ -31,6 +33,6 @@ SPEC.md is a short brief, so these were decided without the owner.
 - A wait runs from arriving to boarding, or to the bell for a guest who's left waiting.
 - Operators with equal tips tie.
 - A pickup is called a snatch if, at the end of that turn, another car with room is within a floor, and isn't committed the other way or to going on away from that floor. It pays nothing extra.
-- A rival who has set out for a guest turns back only if a guest arrives or another car acts.
+- A rival who has set out for a guest keeps going until their doors open, unless a guest arrives or another car acts.
 - Vera counts a tip as half as much again if she can beat you to the guest, and has at most three turns to do it in.
 - A rival with nothing worth fetching rests on floor 4.
