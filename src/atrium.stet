@@ -470,8 +470,10 @@ pub proof fn duty_pays_off(before: Atrium, after: Atrium, actions: [Action; 3], 
 
   prove after.load(car) <= before.load(car)
 
-  // Either the car lets a rider off, or it uses up a floor.
+  // Either the car lets a rider off,
   prove if before.owes_stop(car) { after.load(car) < before.load(car) }
+
+  // or it uses up a floor.
   prove if before.load(car) > 0 and not before.owes_stop(car) {
     after.floors_ahead(car) < before.floors_ahead(car)
   }
