@@ -76,7 +76,8 @@ offers $2 to $7 or $11 to $15.
 
 ## What's only tested
 - That the 36 guests are the seed's, and that the cars start on the right floors.
-- That your car acts as if you'd pressed Enter, once you've quit.
+- That you're asked for a move on every turn until the bell, and that quitting is like pressing Enter
+  from then on.
 - That a seed replays, and the odds of each offer, trip and arrival.
 - How the rivals plan, and what their two styles do. In 1,000 drawn positions, a rival who sets out
   for a guest keeps going. Three recorded shifts catch most other changes there.
