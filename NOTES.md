@@ -2,9 +2,7 @@
 
 ## Open questions
 SPEC.md is a short brief, so these were decided without the owner.
-- **When does a shift end?** The bell rings after a fixed number of turns. Nobody boards after it, but every rider is still delivered. So a guest whom nobody wanted can end the shift still waiting, as one does in most shifts. The alternative is to play on until everyone is delivered.
-- **Can an operator turn a guest away?** No. Open doors take everyone who's going the car's way, as far as there's room. The only way to avoid an awkward fare is not to open for it. As your last rider gets off, you can do that by opening for the other direction, even if nobody's going that way. The prompt doesn't offer that, and the rivals never do it. Should it be offered and used, or refused?
-- **Who wins when two cars open for the same guests?** The emptier car, then the operator with less in tips, and then You, Otis and Vera, in that order.
+- **Should the prompt offer to let off only?** As your last rider gets off, you can avoid an awkward fare by opening for the other direction, even if nobody's going that way. The prompt doesn't offer that, and the rivals never do it.
 - **Should your car take on guests after you quit?** It does, whenever it opens to let a rider off, and you're paid for them. With seed 70, `o` and then `q` delivers five more guests than were aboard. The alternative is to let riders off and take nobody.
 - **Is it a snatch if the other car wasn't coming?** The news says so for any car that's near and free, even one that has just left the floor, or couldn't have opened before the bell. The alternative is to count only a car that was closing in.
 
@@ -23,7 +21,9 @@ SPEC.md is a short brief, so these were decided without the owner.
 - A shift has 36 guests. Four are there at the start, and the rest arrive on turns 2 to 57.
 - Half of all trips start or end on floor 1. One guest in six offers $11 to $15, and the others $2 to $7, however long the trip.
 - You start on floor 4, Otis on 1 and Vera on 8.
-- "The emptier car" goes by the loads that are shown at the start of the turn, before anyone gets off.
+- The bell ends boarding, even if guests are left waiting, as somebody is in most shifts.
+- An operator can't turn a guest away. Until the bell, open doors take everyone who's going the car's way, as far as there's room.
+- First pick goes to the emptier car, then to less in tips, then to You, Otis and Vera. "The emptier car" goes by the loads that are shown at the start of the turn, before anyone gets off.
 - Guests board in the order that they arrived.
 - With no rider who needs to go farther, `o` opens for the direction of whoever has waited longest on that floor. So does Enter, when it lets the last rider off. In an empty car, Enter waits.
 - Waiting, or opening for nobody, is always allowed and uses the turn. Help and unknown commands don't.
