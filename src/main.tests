@@ -40,6 +40,14 @@ test "quitting and running out of input both still deliver the riders" with scen
   })
 }
 
+// With seed 70, Liv is your only rider as you quit.
+test "after you quit, you're paid for the riders who were aboard and nobody else" with scenarios {
+  with_game(() => {
+    output = run_command("--seed 70", input: each("o\nq\n", "o\n")).stdout
+    expect output.contains("\nYou         $4       1           0.0             0\n")
+  })
+}
+
 test "a rider who's held until the bell is delivered without asking" with scenarios {
   with_game(() => {
     output = transcript("u\no\n" + "w\n".repeat(58))
