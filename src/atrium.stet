@@ -500,6 +500,35 @@ pub spec fn paid_to(car: Car, fare: Fare) -> Int {
   max(fare.guest.offer - (ride.boarded - fare.guest.arrives) / 3, 1)
 }
 
+// Returns what the operator's tips will come to once their riders are off, if nobody else boards.
+pub spec fn Atrium.tips_promised(self, car: Car) -> Int {
+  @fares.sum(fare => promised_to(car, fare))
+}
+
+spec fn promised_to(car: Car, fare: Fare) -> Int {
+  ride = ride_in(car, fare) else return 0
+  max(fare.guest.offer - (ride.boarded - fare.guest.arrives) / 3, 1)
+}
+
+// Says whether the guests who have boarded this car are just those who had in `before`.
+pub spec fn Atrium.has_same_guests(self, before: Atrium, car: Car) -> Bool {
+  @fares.size >= before.fares.size and every i, fare in @fares {
+    if i < before.fares.size {
+      fare.guest == before.fares[i].guest and ride_in(car, fare) == ride_in(car, before.fares[i])
+    } else {
+      ride_in(car, fare) is none
+    }
+  }
+}
+
+// Returns the guest's ride if it's in this car, whether or not it's over.
+spec fn ride_in(car: Car, fare: Fare) -> Ride? {
+  match fare.status {
+    :riding(ride) | :delivered(ride, _) if ride.car == car => ride
+    else => none
+  }
+}
+
 // The three operators together get at least $1 for each delivery, and never more than the delivered
 // guests first offered.
 pub proof fn no_tip_is_paid_twice(atrium: Atrium) {

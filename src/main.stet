@@ -67,6 +67,12 @@ fn finish(edit shift: Shift) {
   claim shift.is_over() and shift.guest_count() == (old shift).guest_count()
   claim shift.atrium.turn <= (old shift).atrium.turn + (old shift).turns_left()
 
+  // Nobody else boards your car. Its riders all get home, and pay what they offered as they
+  // boarded.
+  claim shift.atrium.has_same_guests((old shift).atrium, :you)
+  claim shift.atrium.load(:you) == 0
+  claim shift.atrium.tips(:you) == (old shift).atrium.tips_promised(:you)
+
   while not shift.is_over() {
     invariant shift.atrium.turn + shift.turns_left()
       <= (old shift).atrium.turn + (old shift).turns_left()
