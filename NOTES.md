@@ -3,7 +3,6 @@
 ## Open questions
 SPEC.md is a short brief, so these were decided without the owner.
 - **Should the prompt offer to let off only?** As your last rider gets off, you can avoid an awkward fare by opening for the other direction, even if nobody's going that way. The prompt doesn't offer that, and the rivals never do it.
-- **Should your car take on guests after you quit?** It does, whenever it opens to let a rider off, and you're paid for them. With seed 70, `o` and then `q` delivers five more guests than were aboard. The alternative is to let riders off and take nobody.
 - **Is it a snatch if the other car wasn't coming?** The news says so for any car that's near and free, even one that has just left the floor, or couldn't have opened before the bell. The alternative is to count only a car that was closing in.
 
 ## Rules that must always hold
@@ -16,19 +15,21 @@ SPEC.md is a short brief, so these were decided without the owner.
 7. The same seed and the same moves give the same shift.
 8. All three cars act at once. Every move that's chosen is carried out, and no rival's move depends on mine of the same turn.
 9. A shift always ends, at most 11 turns after the bell. It never ends with a rider aboard, or before the bell with a guest still to be delivered.
+10. Once I've quit, nobody boards my car, and every rider who was aboard is still delivered and pays me.
 
 ## Other rules
 - A shift has 36 guests. Four are there at the start, and the rest arrive on turns 2 to 57.
 - Half of all trips start or end on floor 1. One guest in six offers $11 to $15, and the others $2 to $7, however long the trip.
 - You start on floor 4, Otis on 1 and Vera on 8.
 - The bell ends boarding, even if guests are left waiting, as somebody is in most shifts.
-- An operator can't turn a guest away. Until the bell, open doors take everyone who's going the car's way, as far as there's room.
+- An operator can't turn a guest away. Until the bell, open doors take everyone who's going the car's way, as far as there's room. The only exception is your car after you quit.
 - First pick goes to the emptier car, then to less in tips, then to You, Otis and Vera. "The emptier car" goes by the loads that are shown at the start of the turn, before anyone gets off.
 - Guests board in the order that they arrived.
 - With no rider who needs to go farther, `o` opens for the direction of whoever has waited longest on that floor. So does Enter, when it lets the last rider off. In an empty car, Enter waits.
 - Waiting, or opening for nobody, is always allowed and uses the turn. Help and unknown commands don't.
 - Commands may be spelled out (`up`, `open down`), in any case.
-- Quitting, or the end of the input, is like pressing Enter for the rest of the shift, whose turns aren't printed. The report follows, and the exit code is 0.
+- From the turn on which you quit, or the input ends, your car delivers its riders and takes on nobody, even guests who are going its way. They stay in their queue. Once it's empty, it stays where it is. Those turns aren't printed. The report follows, and the exit code is 0.
+- The rivals aren't told that you've quit, so they go on planning as if your car might take guests.
 - A shift ends before the bell if every guest has been delivered.
 - A wait runs from arriving to boarding, or to the bell for a guest who's left waiting.
 - Operators with equal tips tie.

@@ -42,6 +42,8 @@ floor without opening. A waiting guest's tip drops $1 every three turns, down to
 when they board, and paid on delivery. Nobody boards after turn 60. The cars then finish their
 stops, and the shift ends with everyone's tips and their guests' waiting times.
 
+If you quit, or the input ends, your car delivers its riders and takes on nobody else.
+
 ## What's proved
 For any list of guests and any moves:
 - Every guest is yet to arrive, waiting, riding one car or delivered, in that order. Each appears on
@@ -49,7 +51,9 @@ For any list of guests and any moves:
 - No rider is ever carried away from their floor, and no car holds more than four.
 - On every turn, each of the three cars does just what its operator chose. Open doors let off every
   rider for that floor. Until the bell, they leave nobody behind who's going that way while there's
-  room.
+  room, unless they're your car's and you've quit.
+- Once you've quit, nobody boards your car. Every rider who was aboard is delivered and pays you,
+  and the empty car stays where it is.
 - Guests board in order of arrival. Cars that open together fill up in order: the one with fewest
   riders at the start of the turn, then the one with least in tips, then You, Otis and Vera.
 - A rival's move comes from the position at the start of the turn and their own style, which is
@@ -76,8 +80,8 @@ offers $2 to $7 or $11 to $15.
 
 ## What's only tested
 - That the 36 guests are the seed's, and that the cars start on the right floors.
-- That you're asked for a move on every turn until the bell, and that quitting is like pressing Enter
-  from then on.
+- That you're asked for a move on every turn until the bell, and that `q` or the end of the input is
+  what starts your car winding down.
 - That a seed replays, and the odds of each offer, trip and arrival.
 - How the rivals plan, and what their two styles do. In 1,000 drawn positions, a rival who sets out
   for a guest keeps going. Three recorded shifts catch most other changes there.

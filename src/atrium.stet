@@ -15,7 +15,8 @@ pub table Car | operator: Str {
 }
 
 // Opening the doors lets riders off, and then takes on the guests who are going in that direction.
-pub type Action = move(Direction) | open(Direction) | wait
+// To unload is to let riders off and take nobody on, which no operator at work can choose.
+pub type Action = move(Direction) | open(Direction) | unload | wait
 
 pub type Refusal = stop_owed | reversing | end_of_shaft
 
@@ -145,7 +146,7 @@ pub spec fn Atrium.allows(self, car: Car, action: Action) -> Bool {
     :open(direction) => every fare in @fares {
       if fare.rides(car) { (fare.guest.to - here) * direction.step >= 0 }
     }
-    :wait => true
+    :unload | :wait => true
   }
 }
 
@@ -157,7 +158,7 @@ pub fn Atrium.refusal(self, car: Car, action: Action) -> Refusal? {
     :move(direction) | :open(direction)
       if @heading(car) is some(heading) and heading != direction => :reversing
     :move(direction) if not lobby <= @floor(car) + direction.step <= top_floor => :end_of_shaft
-    :move(_) | :open(_) | :wait => none
+    :move(_) | :open(_) | :unload | :wait => none
   }
 }
 
@@ -185,7 +186,7 @@ pub fn Atrium.act(edit self, car: Car, action: Action) {
   claim @has_acted(old self, car, action)
 
   // Open doors let off everyone who wants this floor, and leave nobody behind while there's room.
-  claim if action is :open(_) { not @owes_stop(car) }
+  claim if action is :open(_) | :unload { not @owes_stop(car) }
   claim if action is :open(direction) {
     @turn > 60
       or @load(car) == 4
@@ -210,6 +211,7 @@ pub fn Atrium.act(edit self, car: Car, action: Action) {
       let_off(edit @fares, here)
       if @is_boarding() { take_on(edit @fares, here, direction) }
     }
+    :unload => let_off(edit @fares, Stop { car, floor: @floor(car), turn: @turn })
     :wait => {}
   }
 }
@@ -232,6 +234,8 @@ spec fn Atrium.has_acted(self, before: Atrium, car: Car, action: Action) -> Bool
         and (before.turn > 60
           or @load(car) == 4
           or every fare in @fares { not fare.waits_at(stop.floor, direction) })
+    } else if action is :unload {
+      every i, was in before.fares { @fares[i] == after_stop(was, stop) }
     } else {
       @fares == before.fares
     }
@@ -241,7 +245,7 @@ spec fn floors_moved(action: Action) -> Int {
   match action {
     :move(:up) => 1
     :move(:down) => -1
-    :open(_) | :wait => 0
+    :open(_) | :unload | :wait => 0
   }
 }
 
@@ -319,6 +323,13 @@ pub fn Atrium.duty(self, car: Car) -> Action {
 
   if @owes_stop(car) { return :open(@door_direction(car)) }
   if @heading(car) is some(direction) { :move(direction) } else { :wait }
+}
+
+// Returns the action that does the car's duty without taking anybody on.
+pub fn Atrium.wind_down(self, car: Car) -> Action {
+  claim @allows(car, result)
+
+  if @owes_stop(car) { :unload } else { @duty(car) }
 }
 
 // Returns the direction to open the doors for when the operator has no preference. That's the
@@ -425,7 +436,8 @@ spec fn is_served(
       :delivered(_, _) => false
     }
     :riding(ride) => {
-      gets_off = actions[Int(ride.car)] is :open(_) and before.floor(ride.car) == was.guest.to
+      gets_off =
+        actions[Int(ride.car)] is :open(_) | :unload and before.floor(ride.car) == was.guest.to
       now == if gets_off { :delivered(ride, before.turn) } else { was.status }
     }
     :delivered(_, _) => now == was.status
@@ -461,7 +473,7 @@ spec fn opens_for(guest: Guest, car: Car, before: Atrium, actions: [Action; 3]) 
 pub proof fn duty_pays_off(before: Atrium, after: Atrium, actions: [Action; 3], car: Car) {
   require before.turn > 60,
     after.carries_out(before, actions),
-    actions[Int(car)] == before.duty(car)
+    actions[Int(car)] == before.duty(car) or actions[Int(car)] == before.wind_down(car)
   claim after.turns_owed(car) <= max(before.turns_owed(car) - 1, 0)
 
   prove every i in 0..after.fares.size {
@@ -527,6 +539,26 @@ spec fn ride_in(car: Car, fare: Fare) -> Ride? {
     :riding(ride) | :delivered(ride, _) if ride.car == car => ride
     else => none
   }
+}
+
+// A car that empties without taking anybody on is paid all that it was promised.
+pub proof fn promises_are_kept(before: Atrium, after: Atrium, car: Car) {
+  require after.has_same_guests(before, car) and after.load(car) == 0
+  claim after.tips(car) == before.tips_promised(car)
+
+  promised_between(before.fares, after.fares, car, after.fares.size)
+}
+
+proof fn promised_between(was: [Fare], now: [Fare], car: Car, size: Int) {
+  require 0 <= size <= now.size
+  require every i, fare in now {
+    paid_to(car, fare) == if i < was.size { promised_to(car, was[i]) } else { 0 }
+  }
+
+  claim now[..size].sum(fare => paid_to(car, fare))
+    == was[..min(size, was.size)].sum(fare => promised_to(car, fare))
+
+  if size > 0 { promised_between(was, now, car, size - 1) }
 }
 
 // The three operators together get at least $1 for each delivery, and never more than the delivered

@@ -70,6 +70,16 @@ test "a car's duty is to carry its riders on, let them off and then rest" {
   expect atrium.duty(:you) == :open(:up)
 }
 
+test "a car that unloads lets its rider off, and leaves the queue as it was" {
+  var atrium = scene([1, 2, 8], [guest("Ada", 1, 2), guest("Bo", 2, 5)])
+  drive(edit atrium, :you, [:open(:up), :move(:up)])
+  expect atrium.wind_down(:you) == :unload
+
+  atrium.play_turn([:unload, :wait, :wait])
+  expect atrium.tips(:you) == 5 and atrium.fares[1].status == :waiting
+  expect atrium.wind_down(:you) == :wait
+}
+
 test "when all three cars open together, guests overflow from one to the next" {
   crowd = List.filled(9, guest("Ada", 1, 5))
   var atrium = scene([1, 1, 1], crowd)

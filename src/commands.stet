@@ -20,6 +20,9 @@ pub const help = """
 
 // The atrium settles what a bare "open" or an empty line means.
 pub fn parse(line: [u8], atrium: Atrium) -> Command? {
+  // Until the player quits, their doors take on guests as anyone's do.
+  claim result != some(:play(:unload))
+
   text = try line.utf8()
   match text.lower_ascii().words().list().join("") {
     "u" | "up" => :play(:move(:up))

@@ -1,7 +1,7 @@
 // Glass Elevator Rivals. This is the only module that reads or prints.
 import cli
 import io
-import ./atrium { Atrium }
+import ./atrium { Atrium, promises_are_kept }
 import ./commands
 import ./guests
 import ./news
@@ -39,6 +39,14 @@ fn play(seed: Int) {
   // The report comes before the bell only if all 36 guests have arrived.
   claim before report.write(atrium) { atrium.turn > 60 or atrium.fares.size == 36 }
 
+  // Your car winds down only after the bell or after you quit, and nobody boards it once you have.
+  claim before Shift.carry_on(position) { position.atrium.turn > 60 or take_turn returned :quit }
+  claim before report.write(atrium) {
+    every take_turn(left) returned outcome {
+      if outcome is :quit { atrium.has_same_guests(left.atrium, :you) }
+    }
+  }
+
   Console.print("Glass Elevator Rivals, seed {seed}\n{commands.help}")
   var shift = Shift.new(guests.stream(seed)), input = io.stdin()
   show(shift.atrium)
@@ -61,7 +69,7 @@ fn play(seed: Int) {
   Console.print("\n{report.write(shift.atrium)}")
 }
 
-// Plays out the shift, with the player's car only doing its duty.
+// Plays out the shift, with the player's car only delivering its riders.
 fn finish(edit shift: Shift) {
   claim terminates
   claim shift.is_over() and shift.guest_count() == (old shift).guest_count()
@@ -71,15 +79,18 @@ fn finish(edit shift: Shift) {
   // boarded.
   claim shift.atrium.has_same_guests((old shift).atrium, :you)
   claim shift.atrium.load(:you) == 0
-  claim shift.atrium.tips(:you) == (old shift).atrium.tips_promised(:you)
+  claim if shift.atrium.tips(:you) returns tips { tips == (old shift).atrium.tips_promised(:you) }
 
   while not shift.is_over() {
     invariant shift.atrium.turn + shift.turns_left()
       <= (old shift).atrium.turn + (old shift).turns_left()
+    invariant shift.atrium.has_same_guests((old shift).atrium, :you)
     decreases shift.turns_left()
 
     shift.carry_on()
   }
+
+  proof promises_are_kept((old shift).atrium, shift.atrium, :you)
 }
 
 type Outcome = played | quit

@@ -117,6 +117,7 @@ table typed(action: Action) -> Str {
   :open(:up)   => "ou"
   :open(:down) => "od"
   :wait        => "w"
+  :unload      => panic("no command unloads")
 }
 
 // The claims are about a Shift, so this ties them to the game that's really played.
@@ -144,11 +145,19 @@ test "the program plays the seed's guests and the typed moves, and shows every t
   })
 }
 
-test "quitting comes to the same as pressing Enter to the end" with scenarios {
+test "on any turn, quitting or the end of the input winds your car down from there" with scenarios {
+  (seed, turns) = each((1, 0), (1, 2), (2, 15), (3, 30), (4, 45), (5, 59))
+  var shift = Shift.new(guests.stream(seed)), input = ""
+  for _ in 0..turns {
+    action = rivals.choose(shift.atrium, :you, :steady)
+    input.add("{typed(action)}\n")
+    shift.play(action)
+  }
+
+  while not shift.is_over() { shift.carry_on() }
   with_game(() => {
-    (_, some(ending)) =
-      transcript("u\no\nq\n").cut_text("The shift is over") else panic("no report")
-    expect transcript("u\no\n" + "\n".repeat(58)).ends_with(ending)
+    output = run_command("--seed {seed}", input: input + each("q\n", "")).stdout
+    expect output.ends_with("the rivals work on.\n\n{report.write(shift.atrium)}\n")
   })
 }
 
@@ -189,5 +198,61 @@ test "a seed and its moves give the shift that was recorded" with scenarios {
   with_game(() => {
     moves = "u\no\n\n\nd\nd\nod\n\n".repeat(40)
     expect run_command("--seed {seed}", input: moves).stdout.contains(results)
+  })
+}
+
+// Each of these ends with riders aboard, by quitting or by running out of input.
+const shifts_cut_short: List<(Int, Text, Text)> = [
+  (
+    70,
+    "o\nq\n",
+    """
+      Vera       $86      17           7.5            39
+      Otis       $80      14           4.3            21
+      You         $4       1           0.0             0
+      Left waiting: Ivo (waited 55), Dot (waited 28), Uma (waited 7), Gus (waited 7).
+      Vera wins.
+      """,
+  ),
+  (
+    619,
+    "ou\n\n",
+    """
+      Vera      $113      17           5.2            19
+      Otis       $74      15           3.8            13
+      You        $20       2           0.0             0
+      Left waiting: Ada (waited 6), Xin (waited 4).
+      Vera wins.
+      """,
+  ),
+  (
+    51,
+    "o\nd\nod\nq\n",
+    """
+      Vera       $83      14           6.0            14
+      Otis       $68      16           6.3            19
+      You         $4       1           0.0             0
+      Left waiting: Ned (waited 20), Tia (waited 15), Zoe (waited 14), Hal (waited 9), Raj (waited 8).
+      Vera wins.
+      """,
+  ),
+  (
+    127,
+    "u\nod\n\nq\n",
+    """
+      Otis       $75      19           5.9            14
+      Vera       $73      15           5.1            12
+      You         $7       1           1.0             1
+      Left waiting: Ida (waited 6).
+      Otis wins.
+      """,
+  ),
+]
+
+test "the rivals finish a shift that's cut short, with the guests whom your car leaves"
+    with scenarios {
+  (seed, moves, results) = each(shifts_cut_short)
+  with_game(() => {
+    expect run_command("--seed {seed}", input: moves).stdout.ends_with("\n{results}\n")
   })
 }

@@ -36,7 +36,7 @@ data Planner { start: read Atrium, car: Car, style: Style, threats: List<Threat>
 // Takes the first step of the best route. It plans afresh on each turn.
 pub fn choose(atrium: Atrium, car: Car, style: Style) -> Action {
   claim terminates
-  claim atrium.allows(car, result)
+  claim atrium.allows(car, result) and result != :unload
   claim if atrium.turn > 60 { result == atrium.duty(car) }
 
   if first_call(atrium, car, style) is some(call) { return routes.step_toward(atrium, car, call) }

@@ -57,24 +57,29 @@ pub fn Shift.play(edit self, action: Action) {
   admit_arrivals(edit @atrium, @roster)
 }
 
-// Plays one turn in which the player's car only does its duty.
+// Plays one turn in which the player's car only delivers its riders, and takes on nobody.
 pub fn Shift.carry_on(edit self) {
   claim never panics except ["deep recursion", Atrium.end_turn]
   claim @atrium.turn == (old @atrium).turn + 1
   claim @turns_left() <= max((old self).turns_left() - 1, 0)
+  claim @atrium.has_same_guests(old @atrium, :you)
+  claim if (old @atrium).load(:you) == 0 { @atrium.floor(:you) == (old @atrium).floor(:you) }
 
   spec before = @atrium
-  @play(@atrium.duty(:you)) catch _ { panic("a car's duty is always allowed") }
-  spec after = after_turn(before, before.duty(:you))
-  prove every car: Car { @atrium.turns_owed(car) == after.turns_owed(car) }
+  @play(@atrium.wind_down(:you)) catch _ { panic("winding down is always allowed") }
+  spec after = after_turn(before, before.wind_down(:you))
+  prove every car: Car { @atrium.turns_owed(car) == after.turns_owed(car) } by {
+    newcomers_owe_nothing(@atrium, after, car)
+  }
+
   prove every car: Car {
     if before.turn > 60 { after.turns_owed(car) <= max(before.turns_owed(car) - 1, 0) }
   } by {
-    duty_pays_off(before, after, moves(before, before.duty(:you)), car)
+    duty_pays_off(before, after, moves(before, before.wind_down(:you)), car)
   }
 }
 
-// Returns the most turns that the shift could still last, if your car does its duty after the bell.
+// Returns the most turns that the shift could still last, if your car winds down after the bell.
 pub spec fn Shift.turns_left(self) -> Int {
   if @atrium.turn <= 60 { return 61 - @atrium.turn + 11 }
   max(@atrium.turns_owed(:you), max(@atrium.turns_owed(:otis), @atrium.turns_owed(:vera)))
@@ -118,6 +123,15 @@ spec fn extends(atrium: Atrium, base: Atrium) -> Bool {
     and every i, fare in atrium.fares {
       if i < base.fares.size { fare == base.fares[i] } else { fare.status is :waiting }
     }
+}
+
+proof fn newcomers_owe_nothing(atrium: Atrium, base: Atrium, car: Car) {
+  require extends(atrium, base)
+  claim atrium.turns_owed(car) == base.turns_owed(car)
+
+  prove atrium.fares[..base.fares.size] == base.fares
+  prove atrium.load(car) == base.load(car)
+  prove atrium.floors_ahead(car) == base.floors_ahead(car)
 }
 
 // A shift ends when every car is empty and there's nobody left who could board.

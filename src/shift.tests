@@ -84,6 +84,22 @@ test "the longest shift takes all 11 turns past the bell" {
   expect shift.atrium.turn == 61 + 11 and shift.atrium.tips(:you) == 4 * 5
 }
 
+// Ada gets off at 5, where Cy is going the car's way, and Bo at 6, where Dev is going the other.
+test "a car that's winding down leaves guests for the rivals, and stays where it empties" {
+  riding = [guest("Ada", 4, 5), guest("Bo", 4, 6)]
+  left = [
+    Guest { ..guest("Cy", 5, 8, offer: 15), arrives: 3 },
+    Guest { ..guest("Dev", 6, 1, offer: 15), arrives: 5 },
+  ]
+  var shift = Shift.new(riding[..] + left)
+  shift.play(:open(:up))
+  while not shift.is_over() { shift.carry_on() }
+  expect shift.atrium.tips(:you) == 10 and shift.atrium.floor(:you) == 6
+  expect shift.atrium.fares[2..].all(fare => {
+    fare.status is :delivered(ride, _) and ride.car != :you
+  })
+}
+
 // The ledger is kept from outside, by watching who boards and who gets off on each turn.
 test "each operator is paid what their delivered guests were offering as they boarded" {
   var shift = Shift.new(guests.stream(each(0..5))), promised = Map<Int, (Car, Int)>()
