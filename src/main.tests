@@ -111,6 +111,17 @@ test "seed 1 leads to the position in README.md" with scenarios {
   })
 }
 
+test "the news names no car that drove away, or that had no time before the bell" with scenarios {
+  (seed, moves, line) = each(
+    (79, "w\nd\nu\n", "Otis picked up Bea, Gus, Wes."),
+    (162, "d\nd\nu\nu\nu\n", "Otis snatched Bo from Vera!"),
+    (40, "w\n".repeat(60), "Otis picked up Cal."),
+  )
+  with_game(() => {
+    expect run_command("--seed {seed}", input: moves).stdout.contains("\n{line}\n")
+  })
+}
+
 table typed(action: Action) -> Str {
   :move(:up)   => "u"
   :move(:down) => "d"
