@@ -3,7 +3,6 @@
 ## Open questions
 SPEC.md is a short brief, so these were decided without the owner.
 - **Should the prompt offer to let off only?** As your last rider gets off, you can avoid an awkward fare by opening for the other direction, even if nobody's going that way. The prompt doesn't offer that, and the rivals never do it.
-- **Is it a snatch if the other car wasn't coming?** The news says so for any car that's near and free, even one that has just left the floor, or couldn't have opened before the bell. The alternative is to count only a car that was closing in.
 
 ## Rules that must always hold
 1. Every guest is yet to arrive, waiting, riding one car or delivered, and goes through those in that order. Nobody is lost or turns up twice.
@@ -34,6 +33,7 @@ SPEC.md is a short brief, so these were decided without the owner.
 - A wait runs from arriving to boarding, or to the bell for a guest who's left waiting.
 - Operators with equal tips tie.
 - A pickup is called a snatch if, at the end of that turn, another car with room is within a floor, and isn't committed the other way or to going on away from that floor. It pays nothing extra.
+- A car doesn't count for a snatch if it left the guests' floor on that turn, or if that turn's number, plus the floors that it was away at the start of the turn, is over 60. Stops that it owes aren't counted. If both other cars count, the news names the first of You, Otis and Vera.
 - A rival who has set out for a guest keeps going until their doors open, unless a guest arrives or another car acts.
 - Vera counts a tip as half as much again if she can beat you to the guest, and has at most three turns to do it in.
 - A rival with nothing worth fetching rests on floor 4.

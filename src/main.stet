@@ -25,7 +25,7 @@ fn main() -> u8 {
 fn play(seed: Int) {
   // Whatever is typed, turns are shown one after another, for at most 11 turns past the bell. The
   // report comes once everyone who could be delivered has been.
-  claim before show(atrium) {
+  claim before show(_, atrium) {
     atrium.turn == show.calls.size + 1 and atrium.turn <= 61 + 11
   }
 
@@ -49,12 +49,13 @@ fn play(seed: Int) {
 
   Console.print("Glass Elevator Rivals, seed {seed}\n{commands.help}")
   var shift = Shift.new(guests.stream(seed)), input = io.stdin()
-  show(shift.atrium)
+  show(shift.atrium, shift.atrium)  // No turn has been played, so the only news is who is waiting.
   while not shift.is_over() {
     invariant shift.atrium.turn + shift.turns_left() <= 61 + 11
     invariant show.calls.size == shift.atrium.turn
     invariant shift.guest_count() == 36
 
+    before = copy shift.atrium
     if not shift.atrium.is_boarding() {
       shift.carry_on()
     } else if take_turn(edit shift, edit input) is :quit {
@@ -63,7 +64,7 @@ fn play(seed: Int) {
       break
     }
 
-    show(shift.atrium)
+    show(before, shift.atrium)
   }
 
   Console.print("\n{report.write(shift.atrium)}")
@@ -132,8 +133,8 @@ fn take_turn(edit shift: Shift, edit input: io.Reader) -> Outcome {
   }
 }
 
-fn show(atrium: Atrium) {
+fn show(before: Atrium, atrium: Atrium) {
   Console.print("")
-  for line in news.last_turn(atrium) { Console.print(line) }
+  for line in news.last_turn(before, atrium) { Console.print(line) }
   Console.print(shafts.draw(atrium))
 }

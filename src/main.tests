@@ -111,10 +111,14 @@ test "seed 1 leads to the position in README.md" with scenarios {
   })
 }
 
-test "the news names no car that drove away, or that had no time before the bell" with scenarios {
+test "the news names a car that was coming, and none that drove away or had no time"
+    with scenarios {
   (seed, moves, line) = each(
     (79, "w\nd\nu\n", "Otis picked up Bea, Gus, Wes."),
     (162, "d\nd\nu\nu\nu\n", "Otis snatched Bo from Vera!"),
+    (162, "d\nd\n", "Otis snatched Jun, Gia from under your nose!"),
+    (51, "o\nd\nod\n", "Otis snatched Bo from under your nose!"),
+    (127, "u\nod\n", "You snatched Gus from Vera!"),
     (40, "w\n".repeat(60), "Otis picked up Cal."),
   )
   with_game(() => {
@@ -136,8 +140,9 @@ test "the program plays the seed's guests and the typed moves, and shows every t
     with scenarios {
   seed = each(-1, 2)
   var shift = Shift.new(guests.stream(seed)), input = "", expected = ""
+  var before = shift.atrium
   loop {
-    for line in news.last_turn(shift.atrium) { expected.add("\n{line}") }
+    for line in news.last_turn(before, shift.atrium) { expected.add("\n{line}") }
     expected.add("\n{shafts.draw(shift.atrium)}\n")
     if shift.is_over() { break }
 
@@ -147,6 +152,7 @@ test "the program plays the seed's guests and the typed moves, and shows every t
       input.add("{typed(action)}\n")
     }
 
+    before = shift.atrium
     shift.play(action)
   }
 

@@ -2,11 +2,12 @@
 import ./atrium { Atrium, Car, bell, capacity }
 import ./guests { Guest }
 
-pub fn last_turn(atrium: Atrium) -> List<Text> {
+// `before` is the position at the start of that turn, and `atrium` is the one that it led to.
+pub fn last_turn(before: Atrium, atrium: Atrium) -> List<Text> {
   var lines = List<Text>()
   for car in Car.all {
     if deliveries(atrium, car) is some(line) { lines.push(line) }
-    if pickups(atrium, car) is some(line) { lines.push(line) }
+    if pickups(before, atrium, car) is some(line) { lines.push(line) }
   }
 
   newcomers = atrium.fares.filter(fare => fare.guest.arrives == atrium.turn)
@@ -32,14 +33,14 @@ fn deliveries(atrium: Atrium, car: Car) -> Text? {
   if paid.is_empty() { none } else { "{car.operator} delivered {paid.join(", ")}." }
 }
 
-fn pickups(atrium: Atrium, car: Car) -> Text? {
+fn pickups(before: Atrium, atrium: Atrium, car: Car) -> Text? {
   boarded = atrium.fares.filter(fare => {
     fare.status is :riding(ride) and ride.car == car and ride.boarded == atrium.turn - 1
   })
 
   first = try boarded.first()
   names = boarded.map(fare => "{fare.guest.name}").join(", ")
-  match runner_up(atrium, car, first.guest) {
+  match runner_up(before, atrium, car, first.guest) {
     none => "{car.operator} picked up {names}."
     some(:you) => "{car.operator} snatched {names} from under your nose!"
     some(rival) => "{car.operator} snatched {names} from {rival.operator}!"
@@ -47,11 +48,16 @@ fn pickups(atrium: Atrium, car: Car) -> Text? {
 }
 
 // Returns another car that's within a floor of where the guest boarded, and could have had them.
-fn runner_up(atrium: Atrium, winner: Car, guest: Guest) -> Car? {
+fn runner_up(before: Atrium, atrium: Atrium, winner: Car, guest: Guest) -> Car? {
   Car.all.first_where(car => {
     gap = guest.from - atrium.floor(car)
     is_their_way = atrium.heading(car) is none
       or (atrium.heading(car) == guest.direction() and gap * guest.direction().step >= 0)
-    car != winner and gap.abs() <= 1 and is_their_way and atrium.load(car) < capacity
+    is_near_and_free = gap.abs() <= 1 and is_their_way and atrium.load(car) < capacity
+
+    starting_gap = guest.from - before.floor(car)
+    has_left = starting_gap == 0 and gap != 0
+    is_too_late = before.turn + starting_gap.abs() > bell
+    car != winner and is_near_and_free and not has_left and not is_too_late
   })
 }

@@ -2,34 +2,33 @@ import ./atrium { Action }
 import ./guests { Floor }
 import ./scenes { drive, guest, scene }
 
+// Plays a turn in which only this car acts, and returns its news.
+fn news_of(edit atrium: Atrium, car: Car, action: Action) -> List<Text> {
+  before = atrium
+  drive(edit atrium, car, [action])
+  last_turn(before, atrium)
+}
+
 test "pickups, deliveries and newcomers are told once, on the next turn" {
   var atrium = scene([1, 8, 8], [guest("Ada", 1, 2), guest("Bo", 1, 2, offer: 9)])
-  expect last_turn(atrium) == ["New: Ada on 1, Bo on 1."]
+  expect last_turn(atrium, atrium) == ["New: Ada on 1, Bo on 1."]
+  expect news_of(edit atrium, :you, :open(:up)) == ["You picked up Ada, Bo."]
 
-  drive(edit atrium, :you, [:open(:up)])
-  expect last_turn(atrium) == ["You picked up Ada, Bo."]
-
-  drive(edit atrium, :you, [:move(:up), :open(:up)])
-  expect last_turn(atrium) == ["You delivered Ada (+$5), Bo (+$9)."]
-
-  drive(edit atrium, :you, [:wait])
-  expect last_turn(atrium).is_empty()
+  drive(edit atrium, :you, [:move(:up)])
+  expect news_of(edit atrium, :you, :open(:up)) == ["You delivered Ada (+$5), Bo (+$9)."]
+  expect news_of(edit atrium, :you, :wait).is_empty()
 }
 
 test "a pickup is a snatch if another car was about to get there" {
   var atrium = scene([3, 8, 4], [guest("Ada", 4, 1), guest("Bo", 3, 1)])
-  drive(edit atrium, :vera, [:open(:down)])
-  expect last_turn(atrium) == ["Vera snatched Ada from under your nose!"]
-
-  drive(edit atrium, :you, [:open(:down)])
-  expect last_turn(atrium) == ["You snatched Bo from Vera!"]
+  expect news_of(edit atrium, :vera, :open(:down)) == ["Vera snatched Ada from under your nose!"]
+  expect news_of(edit atrium, :you, :open(:down)) == ["You snatched Bo from Vera!"]
 }
 
 test "it's no snatch if the nearby car is committed the other way" {
   var atrium = scene([3, 8, 4], [guest("Ada", 4, 1), guest("Bo", 3, 8)])
   drive(edit atrium, :you, [:open(:up)])
-  drive(edit atrium, :vera, [:open(:down)])
-  expect last_turn(atrium) == ["Vera picked up Ada."]
+  expect news_of(edit atrium, :vera, :open(:down)) == ["Vera picked up Ada."]
 }
 
 test "a car that's going the guest's way is snatched from until it has passed their floor" {
@@ -41,15 +40,13 @@ test "a car that's going the guest's way is snatched from until it has passed th
   )
   var atrium = scene([1, 8, 4], [guest("Ada", 4, 6), guest("Bo", 1, 8)])
   drive(edit atrium, :you, [Action.open(:up)] + List.filled(floors_up, Action.move(:up)))
-  drive(edit atrium, :vera, [:open(:up)])
-  expect last_turn(atrium) == [line]
+  expect news_of(edit atrium, :vera, :open(:up)) == [line]
 }
 
 test "it's no snatch if the nearby car is full" {
   var atrium = scene([3, 8, 4], List.filled(4, guest("Bo", 3, 8)) + [guest("Ada", 4, 6)])
   drive(edit atrium, :you, [:open(:up)])
-  drive(edit atrium, :vera, [:open(:up)])
-  expect last_turn(atrium) == ["Vera picked up Ada."]
+  expect news_of(edit atrium, :vera, :open(:up)) == ["Vera picked up Ada."]
 }
 
 // Says whether an empty car that starts the turn on this floor is in the race for floor 4.
@@ -79,19 +76,26 @@ test "a snatch names the first car that was really in the race" {
 
   var atrium = scene(floors, [guest("Ada", 4, 8)])
   drive(edit atrium, :you, List.filled(turn - 1, Action.wait))
+  before = atrium
   atrium.play_turn(actions)
-  expect last_turn(atrium)[0] == match racing.first() {
+  expect last_turn(before, atrium)[0] == match racing.first() {
     none => "{winner.operator} picked up Ada."
     some(:you) => "{winner.operator} snatched Ada from under your nose!"
     some(rival) => "{winner.operator} snatched Ada from {rival.operator}!"
   }
 }
 
+// You'd have to let Bo off before you could come for Ada.
+test "only floors count toward the bell, and not a stop that the other car owes" {
+  (turn, line) = each((59, "Vera snatched Ada from under your nose!"), (60, "Vera picked up Ada."))
+  var atrium = scene([2, 8, 4], [guest("Ada", 4, 6), guest("Bo", 2, 3)])
+  drive(edit atrium, :you, [Action.open(:up), :move(:up)] + List.filled(turn - 3, Action.wait))
+  expect news_of(edit atrium, :vera, :open(:up))[0] == line
+}
+
 test "the bell rings after turn 60" {
   var atrium = scene([1, 1, 1], [])
-  drive(edit atrium, :you, List.filled(59, Action.wait))
-  expect last_turn(atrium).is_empty()
-
-  drive(edit atrium, :you, [:wait])
-  expect last_turn(atrium)[0].starts_with("The bell rings!")
+  drive(edit atrium, :you, List.filled(58, Action.wait))
+  expect news_of(edit atrium, :you, :wait).is_empty()
+  expect news_of(edit atrium, :you, :wait)[0].starts_with("The bell rings!")
 }
