@@ -1,8 +1,7 @@
 # Notes
 
 ## Open questions
-SPEC.md is a short brief, so these were decided without the owner.
-- **Should the prompt offer to let off only?** As your last rider gets off, you can avoid an awkward fare by opening for the other direction, even if nobody's going that way. The prompt doesn't offer that, and the rivals never do it.
+None.
 
 ## Rules that must always hold
 1. Every guest is yet to arrive, waiting, riding one car or delivered, and goes through those in that order. Nobody is lost or turns up twice.
@@ -15,6 +14,7 @@ SPEC.md is a short brief, so these were decided without the owner.
 8. All three cars act at once. Every move that's chosen is carried out, and no rival's move depends on mine of the same turn.
 9. A shift always ends, at most 11 turns after the bell. It never ends with a rider aboard, or before the bell with a guest still to be delivered.
 10. Once I've quit, nobody boards my car, and every rider who was aboard is still delivered and pays me.
+11. Every move that the prompt offers is legal, and "let off only" never takes a guest on.
 
 ## Other rules
 - A shift has 36 guests. Four are there at the start, and the rest arrive on turns 2 to 57.
@@ -25,6 +25,7 @@ SPEC.md is a short brief, so these were decided without the owner.
 - First pick goes to the emptier car, then to less in tips, then to You, Otis and Vera. "The emptier car" goes by the loads that are shown at the start of the turn, before anyone gets off.
 - Guests board in the order that they arrived.
 - With no rider who needs to go farther, `o` opens for the direction of whoever has waited longest on that floor. So does Enter, when it lets the last rider off. In an empty car, Enter waits.
+- The prompt offers "let off only" when your car has riders, they all get off here, and the guests who are waiting here all go the same way. That includes floors 1 and 8. The rivals never use that move.
 - Waiting, or opening for nobody, is always allowed and uses the turn. Help and unknown commands don't.
 - Commands may be spelled out (`up`, `open down`), in any case.
 - From the turn on which you quit, or the input ends, your car delivers its riders and takes on nobody, even guests who are going its way. They stay in their queue. Once it's empty, it stays where it is. Those turns aren't printed. The report follows, and the exit code is 0.

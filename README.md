@@ -42,6 +42,11 @@ floor without opening. A waiting guest's tip drops $1 every three turns, down to
 when they board, and paid on delivery. Nobody boards after turn 60. The cars then finish their
 stops, and the shift ends with everyone's tips and their guests' waiting times.
 
+Open doors can't turn a guest away. But as your last riders get off, you can leave an awkward fare
+behind by opening for the other direction, even on floor 1 or 8. If everyone who's waiting there is
+going down, the prompt offers `ou let off only`, and if they're all going up, `od let off only`.
+The rivals never do this.
+
 If you quit, or the input ends, your car delivers its riders and takes on nobody else.
 
 ## What's proved
@@ -61,6 +66,7 @@ For any list of guests and any moves:
   who are yet to arrive.
 - Rivals make only legal moves. You always have one, and only illegal ones are refused. A refusal,
   help or a mistyped command changes nothing.
+- The move behind "let off only" is legal, and leaves your car empty.
 - An operator's tips are exactly what the guests they delivered were offering as they boarded. No
   tip is paid twice or taken back. The report names a sole winner just when one operator has the
   most, and names that one.
@@ -82,6 +88,7 @@ offers $2 to $7 or $11 to $15.
 - That the 36 guests are the seed's, and that the cars start on the right floors.
 - That you're asked for a move on every turn until the bell, and that `q` or the end of the input is
   what starts your car winding down.
+- That every other move in the prompt is legal.
 - That a seed replays, and the odds of each offer, trip and arrival.
 - How the rivals plan, and what their two styles do. In 1,000 drawn positions, a rival who sets out
   for a guest keeps going. Three recorded shifts catch most other changes there.

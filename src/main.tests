@@ -126,6 +126,17 @@ test "the news names a car that was coming, and none that drove away or had no t
   })
 }
 
+test "you can let your last rider off and leave a guest, or open for them as before"
+    with scenarios {
+  (seed, moves, answer) = each(
+    (5, "od\n\nou\n", "ou let off only, w wait):\n\nYou delivered Fay (+$3).\nVera picked up Liv."),
+    (38, "od\n\no\n", "od let off only, w wait):\n\nYou delivered Bo (+$15).\nYou snatched Pia"),
+  )
+  with_game(() => {
+    expect run_command("--seed {seed}", input: moves).stdout.contains("(o open, {answer}")
+  })
+}
+
 table typed(action: Action) -> Str {
   :move(:up)   => "u"
   :move(:down) => "d"
