@@ -137,6 +137,14 @@ test "you can let your last rider off and leave a guest, or open for them as bef
   })
 }
 
+test "a score of $100 leaves the score line in its columns" with scenarios {
+  with_game(() => {
+    output = run_command("--seed 12", input: "w\n".repeat(60)).stdout
+    expect output.lines().last_where(line => line.ends_with("Waiting"))
+      == "    You $0     Otis $101  Vera $84   Waiting"
+  })
+}
+
 table typed(action: Action) -> Str {
   :move(:up)   => "u"
   :move(:down) => "d"
