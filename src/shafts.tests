@@ -1,3 +1,4 @@
+import ./atrium { Action }
 import ./scenes { drive, guest, scene }
 
 test "the picture shows each car's stops, each queue and the tips so far" {
@@ -25,4 +26,31 @@ test "a car that's going down shows its nearest stop first" {
   var atrium = scene([8, 1, 1], [guest("Ada", 8, 2), guest("Bo", 8, 6)])
   drive(edit atrium, :you, [:open(:down)])
   expect draw_car(atrium, :you) == "[v 62..]"
+}
+
+// The clock stands still here, so that each guest tips their whole offer.
+fn earn(edit atrium: Atrium, car: Car, dollars: Int) {
+  while atrium.tips(car) < dollars {
+    atrium.admit(guest("Ada", 1, 2, offer: min(dollars - atrium.tips(car), 15)))
+    for action in [Action.open(:up), :move(:up), :open(:up), :move(:down)] {
+      expect atrium.refusal(car, action) is none
+      atrium.act(car, action)
+    }
+  }
+}
+
+// A shift's 36 guests can tip $540 at most.
+test "each name is over its shaft, and Waiting over the queues, whatever the scores" {
+  var atrium = scene([1, 1, 1], [])
+  for car in Car.all { earn(edit atrium, car, each(0, 9, 10, 99, 100, 540)) }
+  atrium.admit(guest("Bo", 1, 2))
+
+  lines = draw(atrium).lines()
+  (scores, lobby_line) = (lines[1], lines[9])
+  expect lobby_line == "1 | [  ....] | [  ....] | [  ....] | Bo ^2 $5"
+  for at, car in Car.all {
+    expect scores[3 + 11 * at..].starts_with(" {car.operator} ${atrium.tips(car)} ")
+  }
+
+  expect scores.find_bytes("Waiting") == lobby_line.find_bytes("Bo")
 }
