@@ -33,6 +33,7 @@ None.
 - A shift ends before the bell if every guest has been delivered.
 - A wait runs from arriving to boarding, or to the bell for a guest who's left waiting.
 - Operators with equal tips tie.
+- In the score line, each name and "Waiting" starts in the same column whatever the scores.
 - A pickup is called a snatch if, at the end of that turn, another car with room is within a floor, and isn't committed the other way or to going on away from that floor. It pays nothing extra.
 - A car doesn't count for a snatch if it left the guests' floor on that turn, or if that turn's number, plus the floors that it was away at the start of the turn, is over 60. Stops that it owes aren't counted. If both other cars count, the news names the first of You, Otis and Vera.
 - A rival who has set out for a guest keeps going until their doors open, unless a guest arrives or another car acts.

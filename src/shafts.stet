@@ -5,6 +5,9 @@ import ./guests { Direction, Floor, lobby, top_floor }
 // A longer queue goes on to more lines, so that the picture fits in 80 columns.
 const guests_per_line = 3
 
+// This is a shaft and the wall beside it, which leaves room above them for any score.
+const column_width = 11
+
 const cable = "   :    "
 const empty_shaft = "        "
 
@@ -16,8 +19,8 @@ table arrow(direction: Direction?) -> Str {
 
 pub fn draw(atrium: Atrium) -> Text {
   clock = if atrium.is_boarding() { "Turn {atrium.turn} of {bell}" } else { "After the bell" }
-  scores = Car.all.map(car => "{car.operator} ${atrium.tips(car)}".pad_end(8))
-  var lines: List<Text> = [clock, "    {scores.join("   ")}   Waiting"]
+  scores = Car.all.map(car => "{car.operator} ${atrium.tips(car)}".pad_end(column_width))
+  var lines: List<Text> = [clock, "    {scores.join("")}Waiting"]
   for floor in reverse lobby..=top_floor { lines.append(draw_floor(atrium, floor)) }
   lines.map(line => "{line.trim_end()}").join("\n")
 }
