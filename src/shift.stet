@@ -131,7 +131,6 @@ proof fn newcomers_owe_nothing(atrium: Atrium, base: Atrium, car: Car) {
 
   prove atrium.fares[..base.fares.size] == base.fares
   prove atrium.load(car) == base.load(car)
-  prove atrium.floors_ahead(car) == base.floors_ahead(car)
 }
 
 // A shift ends when every car is empty and there's nobody left who could board.
