@@ -82,6 +82,9 @@ fn finish(edit shift: Shift) {
   claim shift.atrium.load(:you) == 0
   claim if shift.atrium.tips(:you) returns tips { tips == (old shift).atrium.tips_promised(:you) }
 
+  // Once it's empty, it stays where it is.
+  claim before Shift.play(position, action) { position.atrium.load(:you) > 0 or action == :wait }
+
   while not shift.is_over() {
     invariant shift.atrium.turn + shift.turns_left()
       <= (old shift).atrium.turn + (old shift).turns_left()
