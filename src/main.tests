@@ -237,7 +237,7 @@ test "a seed and its moves give the shift that was recorded" with scenarios {
   })
 }
 
-// Each of these ends with riders aboard, by quitting or by running out of input.
+// Each of these ends early, by quitting or by running out of input, and most with riders aboard.
 const shifts_cut_short: List<(Int, Text, Text)> = [
   (
     70,
@@ -280,6 +280,50 @@ const shifts_cut_short: List<(Int, Text, Text)> = [
       Vera       $73      15           5.1            12
       You         $7       1           1.0             1
       Left waiting: Ida (waited 6).
+      Otis wins.
+      """,
+  ),
+  (
+    79,
+    "w\nd\nu\nq\n",
+    """
+      Otis       $91      18           4.8            36
+      Vera       $52      17           7.3            19
+      You         $0       0             -             -
+      Left waiting: Cy (waited 14).
+      Otis wins.
+      """,
+  ),
+  (
+    162,
+    "d\nd\nu\nu\nu\nq\n",
+    """
+      Vera       $99      13           2.2             6
+      Otis       $73      20           5.2            15
+      You         $0       0             -             -
+      Left waiting: Cy (waited 47), Eli (waited 38), Raj (waited 34).
+      Vera wins.
+      """,
+  ),
+  (
+    5,
+    "od\n\nou\nq\n",
+    """
+      Vera       $90      18           7.2            28
+      Otis       $73      16           4.3            12
+      You         $3       1           0.0             0
+      Left waiting: Ivo (waited 7).
+      Vera wins.
+      """,
+  ),
+  (
+    38,
+    "od\n\no\nq\n",
+    """
+      Otis       $76      15           3.9            13
+      Vera       $74      15           7.5            13
+      You        $26       2           1.0             2
+      Left waiting: Max (waited 18), Ivo (waited 11), Tia (waited 6), Wes (waited 6).
       Otis wins.
       """,
   ),
