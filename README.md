@@ -86,9 +86,9 @@ offers $2 to $7 or $11 to $15.
 
 ## What's only tested
 - That the 36 guests are the seed's, and that the cars start on the right floors.
-- That you're asked for a move on every turn until the bell, and that `q` or the end of the input is
-  what starts your car winding down.
-- That every other move in the prompt is legal.
+- That you're asked for a move on every turn until the bell, and that `q` and the end of the input
+  both count as quitting.
+- That the prompt's moves are all legal, and that it prints the right keys for "let off only".
 - That a seed replays, and the odds of each offer, trip and arrival.
 - How the rivals plan, and what their two styles do. In 1,000 drawn positions, a rival who sets out
   for a guest keeps going. Three recorded shifts catch most other changes there.

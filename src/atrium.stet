@@ -15,7 +15,7 @@ pub table Car | operator: Str {
 }
 
 // Opening the doors lets riders off, and then takes on the guests who are going in that direction.
-// To unload is to let riders off and take nobody on, which no operator at work can choose.
+// Unloading lets riders off and takes nobody on. Only your car does it, after quitting or the bell.
 pub type Action = move(Direction) | open(Direction) | unload | wait
 
 pub type Refusal = stop_owed | reversing | end_of_shaft
