@@ -1,7 +1,7 @@
 # Notes
 
 ## Open questions
-None.
+- Should the rivals count a standing promise's fees when they work out who'd have first pick? They're to choose as if the promise didn't exist, so for now they don't, and count only the fees of promises that have ended. The real first pick counts every fee, so a rival can expect to win a tie and lose it.
 
 ## Rules that must always hold
 1. Every guest is yet to arrive, waiting, riding one car or delivered, and goes through those in that order. Nobody is lost or turns up twice.
@@ -15,26 +15,33 @@ None.
 9. A shift always ends, at most 11 turns after the bell. It never ends with a rider aboard, or before the bell with a guest still to be delivered.
 10. Once I've quit, nobody boards my car, and every rider who was aboard is still delivered and pays me.
 11. Every move that the prompt offers is legal, and "let off only" never takes a guest on.
+12. While my promise stands, its guest boards no other car. Every promise ends just once, kept or broken, and I pay exactly its fees.
+13. No rival's move depends on a promise that I made on that same turn.
+14. With no promise, a seed and its moves give the same shift as they did before there were promises.
 
 ## Other rules
 - A shift has 36 guests. Four are there at the start, and the rest arrive on turns 2 to 57.
 - Half of all trips start or end on floor 1. One guest in six offers $11 to $15, and the others $2 to $7, however long the trip.
 - You start on floor 4, Otis on 1 and Vera on 8.
 - The bell ends boarding, even if guests are left waiting, as somebody is in most shifts.
-- An operator can't turn a guest away. Until the bell, open doors take everyone who's going the car's way, as far as there's room. The only exception is your car after you quit.
-- First pick goes to the emptier car, then to less in tips, then to You, Otis and Vera. "The emptier car" goes by the loads that are shown at the start of the turn, before anyone gets off.
-- Guests board in the order that they arrived.
-- With no rider who needs to go farther, `o` opens for the direction of whoever has waited longest on that floor. So does Enter, when it lets the last rider off. In an empty car, Enter waits.
+- An operator can't turn a guest away. Until the bell, open doors take everyone who's going the car's way, as far as there's room. The only exceptions are your car after you quit, and a rival's car with a guest whom you've promised.
+- First pick goes to the emptier car, then to the lower score, then to You, Otis and Vera. "The emptier car" goes by the loads that are shown at the start of the turn, before anyone gets off.
+- Guests board in the order that they arrived, except for one whom you've promised. That guest boards your car first, and the others board a rival's past them.
+- With no rider who needs to go farther, `o` opens for the direction of whoever has waited longest on that floor. So does Enter, when it lets the last rider off. In an empty car, Enter waits. A promise comes before all of these, where README.md says that it steers your car.
 - The prompt offers "let off only" when your car has riders, they all get off here, and the guests who are waiting here all go the same way. That includes floors 1 and 8. The rivals never use that move.
-- Waiting, or opening for nobody, is always allowed and uses the turn. Help and unknown commands don't.
+- Waiting, or opening for nobody, is always allowed and uses the turn. Help, promises and unknown commands don't.
 - Commands may be spelled out (`up`, `open down`), in any case.
+- `p` or `promise` needs a space before the name, and all the rest of the line is the name. So `pjo` and `promise` aren't commands, and `p Jo Max` names nobody.
+- While a promise stands, another is refused with `You've already promised Jo.`, whatever the name. Otherwise a name that's unknown, yet to arrive, riding or delivered gets `Nobody of that name is waiting.`
+- A promise stands all through the turn on which you quit, so that turn costs $1 and no rival can take the guest on it. The news of its breaking isn't printed, and its cost shows in the report.
+- The news of a promise's end comes after your other news and before Otis's, and gives all that it cost.
 - From the turn on which you quit, or the input ends, your car delivers its riders and takes on nobody, even guests who are going its way. They stay in their queue. Once it's empty, it stays where it is. Those turns aren't printed. The report follows, and the exit code is 0.
 - The rivals aren't told that you've quit, so they go on planning as if your car might take guests.
 - A shift ends before the bell if every guest has been delivered.
 - A wait runs from arriving to boarding, or to the bell for a guest who's left waiting.
-- Operators with equal tips tie.
+- Operators with equal scores tie.
 - In the score line, each name and "Waiting" starts in the same column whatever the scores.
-- A pickup is called a snatch if, at the end of that turn, another car with room is within a floor, and isn't committed the other way or to going on away from that floor. It pays nothing extra.
+- A pickup is called a snatch if, at the end of that turn, another car with room is within a floor, and isn't committed the other way or to going on away from that floor. It pays nothing extra. A pickup that includes a promised guest is never called one, and lists its names in order of arrival like any other.
 - A car doesn't count for a snatch if it left the guests' floor on that turn, or if that turn's number, plus the floors that it was away at the start of the turn, is over 60. Stops that it owes aren't counted. If both other cars count, the news names the first of You, Otis and Vera.
 - A rival who has set out for a guest keeps going until their doors open, unless a guest arrives or another car acts.
 - Vera counts a tip as half as much again if she can beat you to the guest, and has at most three turns to do it in.
