@@ -513,11 +513,11 @@ pub spec fn paid_to(car: Car, fare: Fare) -> Int {
 }
 
 // Returns what the operator's tips will come to once their riders are off, if nobody else boards.
-pub spec fn Atrium.tips_promised(self, car: Car) -> Int {
-  @fares.sum(fare => promised_to(car, fare))
+pub spec fn Atrium.tips_expected(self, car: Car) -> Int {
+  @fares.sum(fare => expected_by(car, fare))
 }
 
-spec fn promised_to(car: Car, fare: Fare) -> Int {
+spec fn expected_by(car: Car, fare: Fare) -> Int {
   ride = ride_in(car, fare) else return 0
   max(fare.guest.offer - (ride.boarded - fare.guest.arrives) / 3, 1)
 }
@@ -541,24 +541,24 @@ spec fn ride_in(car: Car, fare: Fare) -> Ride? {
   }
 }
 
-// A car that empties without taking anybody on is paid all that it was promised.
-pub proof fn promises_are_kept(before: Atrium, after: Atrium, car: Car) {
+// A car that empties without taking anybody on is paid all that it expected.
+pub proof fn riders_pay_up(before: Atrium, after: Atrium, car: Car) {
   require after.has_same_guests(before, car) and after.load(car) == 0
-  claim after.tips(car) == before.tips_promised(car)
+  claim after.tips(car) == before.tips_expected(car)
 
-  promised_between(before.fares, after.fares, car, after.fares.size)
+  expected_between(before.fares, after.fares, car, after.fares.size)
 }
 
-proof fn promised_between(was: [Fare], now: [Fare], car: Car, size: Int) {
+proof fn expected_between(was: [Fare], now: [Fare], car: Car, size: Int) {
   require 0 <= size <= now.size
   require every i, fare in now {
-    paid_to(car, fare) == if i < was.size { promised_to(car, was[i]) } else { 0 }
+    paid_to(car, fare) == if i < was.size { expected_by(car, was[i]) } else { 0 }
   }
 
   claim now[..size].sum(fare => paid_to(car, fare))
-    == was[..min(size, was.size)].sum(fare => promised_to(car, fare))
+    == was[..min(size, was.size)].sum(fare => expected_by(car, fare))
 
-  if size > 0 { promised_between(was, now, car, size - 1) }
+  if size > 0 { expected_between(was, now, car, size - 1) }
 }
 
 // The three operators together get at least $1 for each delivery, and never more than the delivered

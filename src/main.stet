@@ -1,7 +1,7 @@
 // Glass Elevator Rivals. This is the only module that reads or prints.
 import cli
 import io
-import ./atrium { Atrium, promises_are_kept }
+import ./atrium { Atrium, riders_pay_up }
 import ./commands
 import ./guests
 import ./news
@@ -80,7 +80,7 @@ fn finish(edit shift: Shift) {
   // boarded.
   claim shift.atrium.has_same_guests((old shift).atrium, :you)
   claim shift.atrium.load(:you) == 0
-  claim if shift.atrium.tips(:you) returns tips { tips == (old shift).atrium.tips_promised(:you) }
+  claim if shift.atrium.tips(:you) returns tips { tips == (old shift).atrium.tips_expected(:you) }
 
   // Once it's empty, it stays where it is.
   claim before Shift.play(position, action) { position.atrium.load(:you) > 0 or action == :wait }
@@ -94,7 +94,7 @@ fn finish(edit shift: Shift) {
     shift.carry_on()
   }
 
-  proof promises_are_kept((old shift).atrium, shift.atrium, :you)
+  proof riders_pay_up((old shift).atrium, shift.atrium, :you)
 }
 
 type Outcome = played | quit

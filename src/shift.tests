@@ -102,19 +102,19 @@ test "a car that's winding down leaves guests for the rivals, and stays where it
 
 // The ledger is kept from outside, by watching who boards and who gets off on each turn.
 test "each operator is paid what their delivered guests were offering as they boarded" {
-  var shift = Shift.new(guests.stream(each(0..5))), promised = Map<Int, (Car, Int)>()
+  var shift = Shift.new(guests.stream(each(0..5))), offers = Map<Int, (Car, Int)>()
   while not shift.is_over() {
     turn = shift.atrium.turn
     shift.play(rivals.choose(shift.atrium, :you, :steady))
 
     var owed = [0, 0, 0]
     for at, fare in shift.atrium.fares {
-      if fare.status is :riding(ride) and not promised.has(at) {
-        promised[at] = (ride.car, max(1, fare.guest.offer - (turn - fare.guest.arrives) / 3))
+      if fare.status is :riding(ride) and not offers.has(at) {
+        offers[at] = (ride.car, max(1, fare.guest.offer - (turn - fare.guest.arrives) / 3))
       }
 
       if fare.status is :delivered(_, _) {
-        (car, tip) = promised.get(at) else panic("a guest was delivered without riding")
+        (car, tip) = offers.get(at) else panic("a guest was delivered without riding")
         owed[Int(car)] += tip
       }
     }
