@@ -1,5 +1,7 @@
 // The rules of the game, over all that an operator can see through the glass: the three cars, and
 // the guests who have appeared so far.
+part promises
+
 import ./guests { Direction, Floor, Guest, Turn, lobby, top_floor }
 
 pub const capacity = 4
@@ -37,12 +39,14 @@ pub type Atrium {
   pub readonly turn: Turn,
   pub readonly floors: [Floor; 3],
   pub readonly fares: List<Fare>,
+  pub readonly promise: Promise? = none,  // the one that stands
 }
   claim every car: Car { @fares.count(fare => fare.rides(car)) <= 4 }
   claim every fare in @fares { is_in_sequence(fare, @turn) and is_en_route(fare, @floors) }
   claim every a in @fares {
     every b in @fares { agree_on_direction(a, b) }
   }
+  claim if @promise is some(promise) { can_stand(promise, @fares, @turn) }
   claim every method { @follows(old self) }
 
 // Says whether this can come straight after `before`, with nobody lost and no car having jumped.
@@ -172,7 +176,7 @@ pub fn Atrium.can_take_on(self, car: Car, direction: Direction) -> Bool {
 pub fn Atrium.admit(edit self, guest: Guest) {
   require guest.arrives <= @turn
   claim @fares == old @fares + [Fare { guest, status: :waiting }]
-  claim @turn == old @turn and @floors == old @floors
+  claim @turn == old @turn and @floors == old @floors and @has_same_promises(old self)
 
   @fares.push(Fare { guest, status: :waiting })
 }
@@ -180,17 +184,18 @@ pub fn Atrium.admit(edit self, guest: Guest) {
 // This is the only way for a car to move, or for a guest to get on or off.
 pub fn Atrium.act(edit self, car: Car, action: Action) {
   proved require @allows(car, action)
-  claim @turn == old @turn and @fares.size == (old @fares).size
+  claim @turn == old @turn and @fares.size == (old @fares).size and @has_same_promises(old self)
 
   claim @floor(car) == (old self).floor(car) + floors_moved(action)
   claim @has_acted(old self, car, action)
 
-  // Open doors let off everyone who wants this floor, and leave nobody behind while there's room.
+  // Open doors let off everyone who wants this floor, and leave nobody behind while there's room,
+  // except a guest who's promised to another car.
   claim if action is :open(_) | :unload { not @owes_stop(car) }
   claim if action is :open(direction) {
-    @turn > 60
-      or @load(car) == 4
-      or every fare in @fares { not fare.waits_at(@floor(car), direction) }
+    @turn > 60 or @load(car) == 4 or every i, fare in @fares {
+      not fare.waits_at(@floor(car), direction) or (car != :you and @is_promised(i))
+    }
   }
 
   claim if action is :open(_) and (old self).owes_stop(car) {
@@ -209,7 +214,7 @@ pub fn Atrium.act(edit self, car: Car, action: Action) {
     :open(direction) => {
       here = Stop { car, floor: @floor(car), turn: @turn }
       let_off(edit @fares, here)
-      if @is_boarding() { take_on(edit @fares, here, direction) }
+      if @is_boarding() { take_on(edit @fares, here, direction, @promised_place()) }
     }
     :unload => let_off(edit @fares, Stop { car, floor: @floor(car), turn: @turn })
     :wait => {}
@@ -217,10 +222,11 @@ pub fn Atrium.act(edit self, car: Car, action: Action) {
 }
 
 // Says whether this is just what comes of one car's action. Guests get on and off only through open
-// doors, and board in the order of their queue.
+// doors, and board in the order of their queue, apart from one who's promised.
 spec fn Atrium.has_acted(self, before: Atrium, car: Car, action: Action) -> Bool {
   opaque
   stop = Stop { car, floor: before.floor(car), turn: before.turn }
+  promised = before.promised_place()
   @fares.size == before.fares.size
     and @floor(car) == before.floor(car) + floors_moved(action)
     and (every other: Car {
@@ -230,10 +236,10 @@ spec fn Atrium.has_acted(self, before: Atrium, car: Car, action: Action) -> Bool
       (every i, was in before.fares {
         may_board(after_stop(was, stop), @fares[i], stop, direction)
       })
-        and keeps_queue(before.fares, @fares, stop.floor, direction)
-        and (before.turn > 60
-          or @load(car) == 4
-          or every fare in @fares { not fare.waits_at(stop.floor, direction) })
+        and keeps_queue(before.fares, @fares, stop, direction, promised)
+        and (before.turn > 60 or @load(car) == 4 or every i, fare in @fares {
+          not fare.waits_at(stop.floor, direction) or (car != :you and promised == i)
+        })
     } else if action is :unload {
       every i, was in before.fares { @fares[i] == after_stop(was, stop) }
     } else {
@@ -265,20 +271,32 @@ fn after_stop(fare: Fare, stop: Stop) -> Fare {
   }
 }
 
-fn take_on(edit fares: List<Fare>, stop: Stop, direction: Direction) {
+// The guest at `promised` goes to the front of the queue for your car, and stands aside for a
+// rival's.
+fn take_on(edit fares: List<Fare>, stop: Stop, direction: Direction, promised: Size?) {
+  proved require if promised is some(place) { place < fares.size }
   claim fares.size == (old fares).size
   claim every i in 0..fares.size { may_board((old fares)[i], fares[i], stop, direction) }
   claim every car: Car {
     load_of(fares, car) <= max(load_of(old fares, car), if car == stop.car { capacity } else { 0 })
   }
 
-  claim load_of(fares, stop.car) >= capacity
-    or every fare in fares { not fare.waits_at(stop.floor, direction) }
+  claim load_of(fares, stop.car) >= capacity or every i, fare in fares {
+    not fare.waits_at(stop.floor, direction) or (stop.car != :you and promised == i)
+  }
 
-  claim keeps_queue(old fares, fares, stop.floor, direction)
+  claim keeps_queue(old fares, fares, stop, direction, promised)
 
   spec before = fares
+  aboard = Status.riding(Ride { car: stop.car, boarded: stop.turn })
   var room = capacity - fares.count(fare => fare.rides(stop.car))
+  if promised is some(place) and stop.car == :you {
+    if room > 0 and fares[place].waits_at(stop.floor, direction) {
+      fares[place].status = aboard
+      room -= 1
+    }
+  }
+
   for at in 0..fares.size {
     invariant every i in 0..fares.size { may_board(before[i], fares[i], stop, direction) }
     invariant room == capacity - load_of(fares, stop.car)
@@ -286,26 +304,44 @@ fn take_on(edit fares: List<Fare>, stop: Stop, direction: Direction) {
       load_of(fares, car) <= max(load_of(before, car), if car == stop.car { capacity } else { 0 })
     }
 
-    invariant keeps_queue(before, fares, stop.floor, direction)
-    invariant every i in at..fares.size { fares[i] == before[i] }
-    invariant room <= 0 or every i in 0..at { not fares[i].waits_at(stop.floor, direction) }
+    invariant keeps_queue(before, fares, stop, direction, promised)
+    invariant every i in at..fares.size { promised == i or fares[i] == before[i] }
+    invariant room <= 0 or every i in 0..at {
+      promised == i or not fares[i].waits_at(stop.floor, direction)
+    }
 
-    if room > 0 and fares[at].waits_at(stop.floor, direction) {
-      fares[at].status = :riding(Ride { car: stop.car, boarded: stop.turn })
+    invariant if promised is some(place) and stop.car == :you {
+      room <= 0 or not fares[place].waits_at(stop.floor, direction)
+    }
+
+    if room > 0 and fares[at].waits_at(stop.floor, direction) and promised != at {
+      fares[at].status = aboard
       room -= 1
     }
   }
 }
 
-// Says whether everyone who has left this queue was ahead of everyone who's still in it.
-spec fn keeps_queue(was: [Fare], now: [Fare], floor: Floor, direction: Direction) -> Bool {
+// Says whether everyone who has left this queue was ahead of everyone who's still in it. A promised
+// guest is at its front for your car, and isn't in it for a rival's.
+spec fn keeps_queue(
+  was: [Fare],
+  now: [Fare],
+  stop: Stop,
+  direction: Direction,
+  promised: Size?,
+) -> Bool {
   was.size == now.size and every j in 0..now.size {
-    every i in 0..j {
-      if now[i].waits_at(floor, direction) and was[j].waits_at(floor, direction) {
-        now[j] == was[j]
+    if was[j].waits_at(stop.floor, direction) and now[j] != was[j] {
+      (promised != j or stop.car == :you) and every i in 0..now.size {
+        if is_ahead(i, j, stop.car, promised) { not now[i].waits_at(stop.floor, direction) }
       }
     }
   }
+}
+
+// Says whether the guest at `i` would board this car before the one at `j`.
+spec fn is_ahead(i: Int, j: Int, car: Car, promised: Size?) -> Bool {
+  promised != j and if promised == i { car == :you } else { i < j }
 }
 
 spec fn load_of(fares: [Fare], car: Car) -> Int { fares.count(fare => fare.rides(car)) }
@@ -341,7 +377,15 @@ pub fn Atrium.door_direction(self, car: Car) -> Direction {
   @heading(car) else first.map(fare => fare.guest.direction()) else :up
 }
 
-pub fn Atrium.end_turn(edit self) { @turn += 1 }
+// A promise ends with the turn on which its guest boards, or else with the one on which it's due.
+pub fn Atrium.end_turn(edit self) {
+  if @promise is some(promise) {
+    is_kept = @fares[promise.place].status is not :waiting
+    if is_kept or @turn == promise.due { @promise = none }
+  }
+
+  @turn += 1
+}
 
 // Returns the order in which guests choose among cars that open together: the emptiest first, and
 // then the one that has earned least.
@@ -396,7 +440,8 @@ spec fn with_wait(actions: [Action; 3], car: Car) -> [Action; 3] {
 proof fn one_more_car(start: Atrium, was: Atrium, now: Atrium, actions: [Action; 3], car: Car) {
   spec earlier = with_wait(actions, car)
 
-  require was.turn == start.turn and now.has_acted(was, car, actions[Int(car)])
+  require was.turn == start.turn and was.promise == start.promise
+  require now.has_acted(was, car, actions[Int(car)])
   require was.carries_out(start, earlier) and was.boards_in_order(start, earlier)
   require every other: Car {
     earlier[Int(other)] == :wait or start.picks_before(other, car)
@@ -413,13 +458,14 @@ pub spec fn Atrium.carries_out(self, before: Atrium, actions: [Action; 3]) -> Bo
       @floor(car) == before.floor(car) + floors_moved(actions[Int(car)])
     })
     and every i, was in before.fares {
-      @fares[i].guest == was.guest and is_served(was, @fares[i].status, before, actions, self)
+      @fares[i].guest == was.guest and is_served(i, was, @fares[i].status, before, actions, self)
     }
 }
 
 // A rider gets off if their car opens at their floor. A waiting guest boards a car that opens for
 // them, and is left behind only if every such car is full.
 spec fn is_served(
+  place: Int,
   was: Fare,
   now: Status,
   before: Atrium,
@@ -429,10 +475,10 @@ spec fn is_served(
   match was.status {
     :waiting => match now {
       :waiting => every car: Car {
-        if opens_for(was.guest, car, before, actions) { after.load(car) == 4 }
+        if opens_for(place, was.guest, car, before, actions) { after.load(car) == 4 }
       }
       :riding(ride) =>
-        opens_for(was.guest, ride.car, before, actions) and ride.boarded == before.turn
+        opens_for(place, was.guest, ride.car, before, actions) and ride.boarded == before.turn
       :delivered(_, _) => false
     }
     :riding(ride) => {
@@ -445,17 +491,19 @@ spec fn is_served(
 }
 
 // Says whether the guests who boarded did so in order of arrival, and filled the cars that opened
-// for them in order of first pick, going by the loads and tips in `before`.
+// for them in order of first pick, going by the loads and tips in `before`. A promised guest
+// comes first for your car, and holds up nobody for a rival's.
 pub spec fn Atrium.boards_in_order(self, before: Atrium, actions: [Action; 3]) -> Bool {
   @fares.size == before.fares.size and every j, was in before.fares {
     if was.status is :waiting and @fares[j].status is :riding(ride) {
       (every car: Car {
-        if opens_for(was.guest, car, before, actions) and before.picks_before(car, ride.car) {
+        if opens_for(j, was.guest, car, before, actions) and before.picks_before(car, ride.car) {
           @load(car) == 4
         }
       })
-        and every i in 0..j {
-          if before.fares[i].waits_at(was.guest.from, was.guest.direction()) {
+        and every i in 0..@fares.size {
+          if before.fares[i].waits_at(was.guest.from, was.guest.direction())
+              and is_ahead(i, j, ride.car, before.promised_place()) {
             @fares[i].status is :riding(ahead) and not before.picks_before(ride.car, ahead.car)
           }
         }
@@ -463,8 +511,16 @@ pub spec fn Atrium.boards_in_order(self, before: Atrium, actions: [Action; 3]) -
   }
 }
 
-spec fn opens_for(guest: Guest, car: Car, before: Atrium, actions: [Action; 3]) -> Bool {
+// Only your car opens for a guest whom you've promised.
+spec fn opens_for(
+  place: Int,
+  guest: Guest,
+  car: Car,
+  before: Atrium,
+  actions: [Action; 3],
+) -> Bool {
   before.turn <= 60
+    and (car == :you or not before.is_promised(place))
     and before.floor(car) == guest.from
     and actions[Int(car)] == :open(if guest.to > guest.from { :up } else { :down })
 }
