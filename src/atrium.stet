@@ -39,7 +39,8 @@ pub type Atrium {
   pub readonly turn: Turn,
   pub readonly floors: [Floor; 3],
   pub readonly fares: List<Fare>,
-  pub readonly promise: Promise? = none,  // the one that stands
+  pub readonly promise: Promise? = none,            // the one that stands
+  pub readonly settlements: List<Settlement> = [],  // the ones that have ended
 }
   claim every car: Car { @fares.count(fare => fare.rides(car)) <= 4 }
   claim every fare in @fares { is_in_sequence(fare, @turn) and is_en_route(fare, @floors) }
@@ -380,25 +381,27 @@ pub fn Atrium.door_direction(self, car: Car) -> Direction {
 // A promise ends with the turn on which its guest boards, or else with the one on which it's due.
 pub fn Atrium.end_turn(edit self) {
   if @promise is some(promise) {
-    is_kept = @fares[promise.place].status is not :waiting
-    if is_kept or @turn == promise.due { @promise = none }
+    if settle(promise, @fares[promise.place], @turn) is some(settlement) {
+      @settlements.push(settlement)
+      @promise = none
+    }
   }
 
   @turn += 1
 }
 
 // Returns the order in which guests choose among cars that open together: the emptiest first, and
-// then the one that has earned least.
+// then the one with the lowest score.
 pub fn Atrium.pick_order(self) -> List<Car> {
   claim result.size == 3 and every car: Car { result.has(car) }
   claim @picks_before(result[0], result[1]) and @picks_before(result[1], result[2])
 
-  Car.all.sorted_by(car => (@load(car), @tips(car)))
+  Car.all.sorted_by(car => (@load(car), @score(car)))
 }
 
 spec fn Atrium.picks_before(self, a: Car, b: Car) -> Bool {
   if @load(a) != @load(b) { return @load(a) < @load(b) }
-  if @tips(a) != @tips(b) { return @tips(a) < @tips(b) }
+  if @score(a) != @score(b) { return @score(a) < @score(b) }
   (a, b) is (:you, :otis) | (:you, :vera) | (:otis, :vera)
 }
 
@@ -408,6 +411,7 @@ pub fn Atrium.play_turn(edit self, actions: [Action; 3]) {
   claim @turn == old @turn + 1 and @fares.size == (old @fares).size
   claim @carries_out(old self, actions)
   claim @boards_in_order(old self, actions)
+  claim @charges_for_turn(old self)
 
   [first, second, third] = @pick_order() else panic("there are three cars")
   prove first != second and first != third and second != third
@@ -545,6 +549,12 @@ pub proof fn duty_pays_off(before: Atrium, after: Atrium, actions: [Action; 3], 
   prove if before.load(car) > 0 and not before.owes_stop(car) {
     after.floors_ahead(car) < before.floors_ahead(car)
   }
+}
+
+pub fn Atrium.score(self, car: Car) -> Int {
+  claim result == @tips(car) - @fees(car)
+
+  @tips(car) - @fees(car)
 }
 
 // A tip is fixed when the guest boards, and paid when they're delivered.

@@ -5,6 +5,11 @@ part of atrium
 // turn `due` ends.
 pub data Promise { place: Size, made: Turn, due: Turn }
 
+// How a promise ended, and on which turn. The cost is all of its fees, which at worst are $1 for
+// every turn and the biggest tip.
+pub data Settlement { guest: Guest, turn: Turn, is_kept: Bool, cost: Cost }
+pub type Cost = Int where 1 <= it <= bell + 15
+
 pub type PromiseRefusal = already_promised(Literal) | nobody_waiting
 
 // No promise outlasts the bell, and its guest has boarded no car but yours.
@@ -23,7 +28,9 @@ pub spec fn Atrium.is_promised(self, place: Int) -> Bool {
   @promise is some(promise) and promise.place == place
 }
 
-pub spec fn Atrium.has_same_promises(self, before: Atrium) -> Bool { @promise == before.promise }
+pub spec fn Atrium.has_same_promises(self, before: Atrium) -> Bool {
+  @promise == before.promise and @settlements == before.settlements
+}
 
 pub fn Atrium.promised_guest(self) -> Guest? { @fares[try @promised_place()].guest }
 
@@ -51,4 +58,50 @@ pub spec fn Atrium.adds_promise(self, before: Atrium, name: Str) -> Bool {
     and is_waiting_as(@fares[promise.place], name)
     and (@turn, @floors) == (before.turn, before.floors)
     and @fares == before.fares
+    and @settlements == before.settlements
+}
+
+// Returns how the promise to this guest ends with this turn, or none if it still stands.
+fn settle(promise: Promise, fare: Fare, turn: Turn) -> Settlement? {
+  proved require promise.made <= turn <= bell and fare.guest.arrives <= turn
+
+  is_kept = fare.status is not :waiting
+  if not is_kept and turn < promise.due { return none }
+  forfeit = if is_kept { 0 } else { fare.guest.tip(turn) }
+  Settlement { guest: fare.guest, turn, is_kept, cost: turn - promise.made + 1 + forfeit }
+}
+
+// Returns what the operator has been charged so far. A turn is charged for as it ends.
+pub fn Atrium.fees(self, car: Car) -> Int {
+  claim result == if car == :you { @fees_charged() } else { 0 }
+
+  if car != :you { return 0 }
+  running = if @promise is some(promise) { @turn - promise.made } else { 0 }
+  @settlements.sum(settlement => Int(settlement.cost)) + running
+}
+
+pub spec fn Atrium.fees_charged(self) -> Int {
+  settled = @settlements.sum(settlement => Int(settlement.cost))
+  if @promise is some(promise) { settled + @turn - promise.made } else { settled }
+}
+
+// Says whether the turn that was played from `before` cost just what it should. That's nothing
+// with no promise, and otherwise $1, and the guest's offer too if it's broken. A promise that ends
+// is recorded once, and one that doesn't stands as it was.
+pub spec fn Atrium.charges_for_turn(self, before: Atrium) -> Bool {
+  charge = @fees_charged() - before.fees_charged()
+  promise = before.promise else return @has_same_promises(before) and charge == 0
+  fare = @fares.get(promise.place) else return false
+  is_kept = fare.rides(:you)
+  if not is_kept and before.turn < promise.due {
+    return fare.status is :waiting and @has_same_promises(before) and charge == 1
+  }
+
+  offer = max(fare.guest.offer - (before.turn - fare.guest.arrives) / 3, 1)
+  ended = @settlements.last() else return false
+  @promise is none
+    and @settlements == before.settlements + [ended]
+    and (ended.guest, ended.turn, ended.is_kept) == (fare.guest, before.turn, is_kept)
+    and ended.cost == before.turn - promise.made + charge
+    and if is_kept { charge == 1 } else { fare.status is :waiting and charge == 1 + offer }
 }
