@@ -17,7 +17,7 @@ test "the player can pick a guest up, deliver them and be paid" with scenarios {
     output = transcript("u\no\n\n\nq\n")
     expect output.contains("\nYou picked up Lev.\n")
     expect output.contains("\nYou delivered Lev (+$4).\n")
-    expect output.contains("\nYou         $4       1           1.0             1\n")
+    expect output.contains("\nYou         $4    $0     $4       1           1.0             1\n")
   })
 }
 
@@ -36,7 +36,7 @@ test "quitting and running out of input both still deliver the riders" with scen
   with_game(() => {
     output = transcript("u\no\nq\nd\n")
     expect output == transcript("u\no\n")
-    expect output.contains("\nYou         $4       1")
+    expect output.contains("\nYou         $4    $0     $4       1")
   })
 }
 
@@ -44,7 +44,7 @@ test "quitting and running out of input both still deliver the riders" with scen
 test "after you quit, you're paid for the riders who were aboard and nobody else" with scenarios {
   with_game(() => {
     output = run_command("--seed 70", input: each("o\nq\n", "o\n")).stdout
-    expect output.contains("\nYou         $4       1           0.0             0\n")
+    expect output.contains("\nYou         $4    $0     $4       1           0.0             0\n")
   })
 }
 
@@ -203,27 +203,27 @@ const recorded_shifts: List<(Int, Text)> = [
   (
     1,
     """
-      Vera       $78      16           4.9            10
-      Otis       $73      14           4.2            13
-      You        $25       5           5.2            19
+      Vera       $78    $0    $78      16           4.9            10
+      Otis       $73    $0    $73      14           4.2            13
+      You        $25    $0    $25       5           5.2            19
       Left waiting: Pia (waited 4).
       """,
   ),
   (
     2,
     """
-      Otis       $85      15           3.7            12
-      Vera       $71      17           4.1            14
-      You         $4       1           5.0             5
+      Otis       $85    $0    $85      15           3.7            12
+      Vera       $71    $0    $71      17           4.1            14
+      You         $4    $0     $4       1           5.0             5
       Left waiting: Tia (waited 9), Liv (waited 6), Pia (waited 5).
       """,
   ),
   (
     3,
     """
-      Vera       $74      12           3.3            12
-      Otis       $63      17           4.9            16
-      You        $35       6           1.7             5
+      Vera       $74    $0    $74      12           3.3            12
+      Otis       $63    $0    $63      17           4.9            16
+      You        $35    $0    $35       6           1.7             5
       Left waiting: Dev (waited 19).
       """,
   ),
@@ -243,9 +243,9 @@ const shifts_cut_short: List<(Int, Text, Text)> = [
     70,
     "o\nq\n",
     """
-      Vera       $86      17           7.5            39
-      Otis       $80      14           4.3            21
-      You         $4       1           0.0             0
+      Vera       $86    $0    $86      17           7.5            39
+      Otis       $80    $0    $80      14           4.3            21
+      You         $4    $0     $4       1           0.0             0
       Left waiting: Ivo (waited 55), Dot (waited 28), Uma (waited 7), Gus (waited 7).
       Vera wins.
       """,
@@ -254,9 +254,9 @@ const shifts_cut_short: List<(Int, Text, Text)> = [
     619,
     "ou\n\n",
     """
-      Vera      $113      17           5.2            19
-      Otis       $74      15           3.8            13
-      You        $20       2           0.0             0
+      Vera      $113    $0   $113      17           5.2            19
+      Otis       $74    $0    $74      15           3.8            13
+      You        $20    $0    $20       2           0.0             0
       Left waiting: Ada (waited 6), Xin (waited 4).
       Vera wins.
       """,
@@ -265,9 +265,9 @@ const shifts_cut_short: List<(Int, Text, Text)> = [
     51,
     "o\nd\nod\nq\n",
     """
-      Vera       $83      14           6.0            14
-      Otis       $68      16           6.3            19
-      You         $4       1           0.0             0
+      Vera       $83    $0    $83      14           6.0            14
+      Otis       $68    $0    $68      16           6.3            19
+      You         $4    $0     $4       1           0.0             0
       Left waiting: Ned (waited 20), Tia (waited 15), Zoe (waited 14), Hal (waited 9), Raj (waited 8).
       Vera wins.
       """,
@@ -276,9 +276,9 @@ const shifts_cut_short: List<(Int, Text, Text)> = [
     127,
     "u\nod\n\nq\n",
     """
-      Otis       $75      19           5.9            14
-      Vera       $73      15           5.1            12
-      You         $7       1           1.0             1
+      Otis       $75    $0    $75      19           5.9            14
+      Vera       $73    $0    $73      15           5.1            12
+      You         $7    $0     $7       1           1.0             1
       Left waiting: Ida (waited 6).
       Otis wins.
       """,
@@ -287,9 +287,9 @@ const shifts_cut_short: List<(Int, Text, Text)> = [
     79,
     "w\nd\nu\nq\n",
     """
-      Otis       $91      18           4.8            36
-      Vera       $52      17           7.3            19
-      You         $0       0             -             -
+      Otis       $91    $0    $91      18           4.8            36
+      Vera       $52    $0    $52      17           7.3            19
+      You         $0    $0     $0       0             -             -
       Left waiting: Cy (waited 14).
       Otis wins.
       """,
@@ -298,9 +298,9 @@ const shifts_cut_short: List<(Int, Text, Text)> = [
     162,
     "d\nd\nu\nu\nu\nq\n",
     """
-      Vera       $99      13           2.2             6
-      Otis       $73      20           5.2            15
-      You         $0       0             -             -
+      Vera       $99    $0    $99      13           2.2             6
+      Otis       $73    $0    $73      20           5.2            15
+      You         $0    $0     $0       0             -             -
       Left waiting: Cy (waited 47), Eli (waited 38), Raj (waited 34).
       Vera wins.
       """,
@@ -309,9 +309,9 @@ const shifts_cut_short: List<(Int, Text, Text)> = [
     5,
     "od\n\nou\nq\n",
     """
-      Vera       $90      18           7.2            28
-      Otis       $73      16           4.3            12
-      You         $3       1           0.0             0
+      Vera       $90    $0    $90      18           7.2            28
+      Otis       $73    $0    $73      16           4.3            12
+      You         $3    $0     $3       1           0.0             0
       Left waiting: Ivo (waited 7).
       Vera wins.
       """,
@@ -320,9 +320,9 @@ const shifts_cut_short: List<(Int, Text, Text)> = [
     38,
     "od\n\no\nq\n",
     """
-      Otis       $76      15           3.9            13
-      Vera       $74      15           7.5            13
-      You        $26       2           1.0             2
+      Otis       $76    $0    $76      15           3.9            13
+      Vera       $74    $0    $74      15           7.5            13
+      You        $26    $0    $26       2           1.0             2
       Left waiting: Max (waited 18), Ivo (waited 11), Tia (waited 6), Wes (waited 6).
       Otis wins.
       """,

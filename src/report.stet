@@ -1,15 +1,18 @@
-// The report that ends a shift, with tips and waiting times.
+// The report that ends a shift, with scores and waiting times.
 import unicode
 import ./atrium { Atrium, Car, bell }
+import ./shafts { dollars }
 
 pub fn write(atrium: Atrium) -> Text {
   claim result.ends_with(verdict(atrium))
 
-  ranking = Car.all.sorted_by(car => -atrium.tips(car))
-  var rows: List<List<Text>> = [["Operator", "Tips", "Guests", "Average wait", "Longest wait"]]
+  ranking = Car.all.sorted_by(car => -atrium.score(car))
+  var rows: List<List<Text>> = [
+    ["Operator", "Tips", "Fees", "Score", "Guests", "Average wait", "Longest wait"],
+  ]
   for car in ranking { rows.push(row(atrium, car)) }
 
-  results = unicode.format_table(rows, [:left, :right, :right, :right, :right])
+  results = unicode.format_table(rows, [:left, :right, :right, :right, :right, :right, :right])
   "The shift is over. Waits are in turns.\n{results}{left_waiting(atrium)}\n{verdict(atrium)}"
 }
 
@@ -19,7 +22,13 @@ fn row(atrium: Atrium, car: Car) -> List<Text> {
     if ride.car == car { ride.boarded - fare.guest.arrives } else { none }
   })
 
-  earnings: List<Text> = [car.operator, "${atrium.tips(car)}", "{waits.size}"]
+  earnings: List<Text> = [
+    car.operator,
+    dollars(atrium.tips(car)),
+    dollars(atrium.fees(car)),
+    dollars(atrium.score(car)),
+    "{waits.size}",
+  ]
   longest = waits.max() else return earnings + ["-", "-"]
   earnings + [(F64(waits.sum()) / F64(waits.size)).to_fixed(1), "{longest}"]
 }
@@ -36,16 +45,16 @@ fn left_waiting(atrium: Atrium) -> Text {
 fn winners(atrium: Atrium) -> List<Car> {
   claim not result.is_empty()
   claim every car: Car {
-    result.has(car) == every other: Car { atrium.tips(car) >= atrium.tips(other) }
+    result.has(car) == every other: Car { atrium.score(car) >= atrium.score(other) }
   }
 
-  Car.all.filter(car => Car.all.all(other => atrium.tips(other) <= atrium.tips(car)))
+  Car.all.filter(car => Car.all.all(other => atrium.score(other) <= atrium.score(car)))
 }
 
 fn verdict(atrium: Atrium) -> Text {
-  spec you = atrium.tips(:you)
-  spec otis = atrium.tips(:otis)
-  spec vera = atrium.tips(:vera)
+  spec you = atrium.score(:you)
+  spec otis = atrium.score(:otis)
+  spec vera = atrium.score(:vera)
   claim (result == "You win!") == (you > max(otis, vera))
   claim (result == "Otis wins.") == (otis > max(you, vera))
   claim (result == "Vera wins.") == (vera > max(you, otis))

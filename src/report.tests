@@ -1,3 +1,4 @@
+import ./atrium { Action }
 import ./scenes { drive, guest, scene }
 
 test "the report ranks the operators, with their guests' waits and whoever was left" {
@@ -7,10 +8,10 @@ test "the report ranks the operators, with their guests' waits and whoever was l
   drive(edit atrium, :you, [:open(:down), :move(:down), :open(:down)])
   expect write(atrium) == """
     The shift is over. Waits are in turns.
-    Operator  Tips  Guests  Average wait  Longest wait
-    Vera       $13       2           2.0             3
-    You         $1       1           6.0             6
-    Otis        $0       0             -             -
+    Operator  Tips  Fees  Score  Guests  Average wait  Longest wait
+    Vera       $13    $0    $13       2           2.0             3
+    You         $1    $0     $1       1           6.0             6
+    Otis        $0    $0     $0       0             -             -
     Left waiting: Dev (waited 60).
     Vera wins.
     """
@@ -27,4 +28,24 @@ test "the most tips win, and equal tips tie" {
 
 test "three operators can tie" {
   expect write(scene([1, 8, 4], [])).ends_with("\nIt's a tie: You and Otis and Vera.")
+}
+
+// You earn $7 to Otis's $5, and then a promise to Cy runs for some turns.
+test "the order and the winner go by score, which may be negative" {
+  (turns, rows, ending) = each(
+    (1, ["You         $7    $1     $6", "Otis", "Vera"], "You win!"),
+    (2, ["You         $7    $2     $5", "Otis", "Vera"], "It's a tie: You and Otis."),
+    (3, ["Otis", "You         $7    $3     $4", "Vera"], "Otis wins."),
+    (19, ["Otis", "Vera", "You         $7   $19   -$12"], "Otis wins."),
+  )
+  served = [guest("Ada", 1, 2, offer: 7), guest("Bo", 8, 7, offer: 6)]
+  var atrium = scene([1, 8, 4], served + [guest("Cy", 5, 6)])
+  drive(edit atrium, :you, [:open(:up), :move(:up), :open(:up)])
+  drive(edit atrium, :otis, [:open(:down), :move(:down), :open(:down)])
+  atrium.make_promise("Cy")
+  drive(edit atrium, :you, List.filled(turns, Action.wait))
+
+  lines = write(atrium).lines()
+  for at, start in rows { expect lines[2 + at].starts_with(start) }
+  expect lines.last() == ending
 }

@@ -19,10 +19,14 @@ table arrow(direction: Direction?) -> Str {
 
 pub fn draw(atrium: Atrium) -> Text {
   clock = if atrium.is_boarding() { "Turn {atrium.turn} of {bell}" } else { "After the bell" }
-  scores = Car.all.map(car => "{car.operator} ${atrium.tips(car)}".pad_end(column_width))
+  scores = Car.all.map(car => "{car.operator} {dollars(atrium.score(car))}".pad_end(column_width))
   var lines: List<Text> = [clock, "    {scores.join("")}Waiting"]
   for floor in reverse lobby..=top_floor { lines.append(draw_floor(atrium, floor)) }
   lines.map(line => "{line.trim_end()}").join("\n")
+}
+
+pub fn dollars(amount: Int) -> Text {
+  if amount < 0 { "-${-amount}" } else { "${amount}" }
 }
 
 fn draw_floor(atrium: Atrium, floor: Floor) -> List<Text> {

@@ -54,3 +54,14 @@ test "each name is over its shaft, and Waiting over the queues, whatever the sco
 
   expect scores.find_bytes("Waiting") == lobby_line.find_bytes("Bo")
 }
+
+test "the score line takes off fees, and keeps its columns for a negative score" {
+  (turns, line) = each(
+    (3, "    You -$3    Otis $0    Vera $0    Waiting"),
+    (60, "    You -$61   Otis $0    Vera $0    Waiting"),
+  )
+  var atrium = scene([1, 1, 1], [guest("Ada", 2, 3)])
+  atrium.make_promise("Ada")
+  drive(edit atrium, :you, List.filled(turns, Action.wait))
+  expect draw(atrium).lines()[1] == line
+}
