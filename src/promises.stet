@@ -32,6 +32,11 @@ pub spec fn Atrium.has_same_promises(self, before: Atrium) -> Bool {
   @promise == before.promise and @settlements == before.settlements
 }
 
+// This holds between turns. Within one, the guest may have just boarded your car.
+pub spec fn Atrium.promised_guest_waits(self) -> Bool {
+  if @promise is some(promise) { @fares[promise.place].status is :waiting } else { true }
+}
+
 pub fn Atrium.promised_guest(self) -> Guest? { @fares[try @promised_place()].guest }
 
 // Promises the waiting guest of that name, in any case, or fails with a PromiseRefusal.
@@ -59,6 +64,15 @@ pub spec fn Atrium.adds_promise(self, before: Atrium, name: Str) -> Bool {
     and (@turn, @floors) == (before.turn, before.floors)
     and @fares == before.fares
     and @settlements == before.settlements
+}
+
+// Makes this turn the last for any promise that stands, as it is when you quit.
+pub fn Atrium.bring_promise_due(edit self) {
+  claim @turn == old @turn and @floors == old @floors and @fares == old @fares
+  claim @settlements == old @settlements
+  claim @promise == (old @promise).map(promise => Promise { ..promise, due: @turn })
+
+  if edit @promise is some(promise) { promise.due = @turn }
 }
 
 // Returns how the promise to this guest ends with this turn, or none if it still stands.

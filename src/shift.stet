@@ -9,6 +9,7 @@ const starting_floors: [Floor; 3] = [4, 1, 8]
 // arrive.
 pub type Shift { pub readonly atrium: Atrium, roster: List<Guest> }
   claim is_in_order(@roster) and has_admitted(@atrium, @roster) and is_up_to_date(@atrium, @roster)
+  claim @atrium.promised_guest_waits()
   claim every method { @roster == old @roster and @atrium.follows(old @atrium) }
 
 spec fn is_in_order(roster: [Guest]) -> Bool {
@@ -38,6 +39,14 @@ pub fn Shift.new(guests: [Guest]) -> Shift {
   Shift { atrium, roster }
 }
 
+// Promises a guest without using the turn, or fails with a PromiseRefusal.
+pub fn Shift.make_promise(edit self, name: Str) {
+  proved require @atrium.turn <= 60
+  claim if fails { identical(self, old self) } else { @atrium.adds_promise(old @atrium, name) }
+
+  @atrium.make_promise(name)
+}
+
 // Plays one turn, or fails with a Refusal if the player's action is against the rules.
 pub fn Shift.play(edit self, action: Action) {
   claim terminates
@@ -57,7 +66,8 @@ pub fn Shift.play(edit self, action: Action) {
   admit_arrivals(edit @atrium, @roster)
 }
 
-// Plays one turn in which the player's car only delivers its riders, and takes on nobody.
+// Plays one turn in which the player's car only delivers its riders, and takes on nobody. So a
+// promise that stands is broken as that turn ends.
 pub fn Shift.carry_on(edit self) {
   claim never panics except ["deep recursion", Atrium.end_turn]
   claim @atrium.turn == (old @atrium).turn + 1
@@ -65,6 +75,7 @@ pub fn Shift.carry_on(edit self) {
   claim @atrium.has_same_guests(old @atrium, :you)
   claim if (old @atrium).load(:you) == 0 { @atrium.floor(:you) == (old @atrium).floor(:you) }
 
+  @atrium.bring_promise_due()
   spec before = @atrium
   @play(@atrium.wind_down(:you)) catch _ { panic("winding down is always allowed") }
   spec after = after_turn(before, before.wind_down(:you))
@@ -119,6 +130,7 @@ fn admit_arrivals(edit atrium: Atrium, roster: [Guest]) {
 spec fn extends(atrium: Atrium, base: Atrium) -> Bool {
   atrium.turn == base.turn
     and atrium.floors == base.floors
+    and atrium.has_same_promises(base)
     and atrium.fares.size >= base.fares.size
     and every i, fare in atrium.fares {
       if i < base.fares.size { fare == base.fares[i] } else { fare.status is :waiting }

@@ -149,3 +149,26 @@ test "Otis goes for a poor fare, and Vera passes it up" {
   near_vera.play(:wait)
   expect near_vera.atrium.floor(:vera) == 7
 }
+
+// Ada is at Otis's door, and offers $9 until turn 3.
+test "quitting breaks a promise as that turn ends, and its guest is then anybody's" {
+  (turns, fees) = each((0, 1 + 9), (2, 3 + 9), (3, 4 + 8))
+  var shift = Shift.new([guest("Ada", 1, 2, offer: 9)])
+  shift.make_promise("Ada")
+  for _ in 0..turns { shift.play(:wait) }
+  shift.carry_on()
+  expect shift.atrium.fares[0].status == :waiting and shift.atrium.promise is none
+  expect shift.atrium.fees(:you) == fees
+
+  while not shift.is_over() { shift.carry_on() }
+  expect shift.atrium.fares[0].status is :delivered(ride, _) and ride.car != :you
+  expect shift.atrium.score(:you) == -fees and shift.atrium.settlements.size == 1
+}
+
+test "a promise is broken only once if you quit on turn 60" {
+  var shift = Shift.new([guest("Ada", 1, 2)])
+  shift.make_promise("Ada")
+  while shift.atrium.turn < 60 { shift.play(:wait) }
+  while not shift.is_over() { shift.carry_on() }
+  expect shift.atrium.fees(:you) == 60 + 1 and shift.atrium.settlements.size == 1
+}
