@@ -119,3 +119,25 @@ pub spec fn Atrium.charges_for_turn(self, before: Atrium) -> Bool {
     and ended.cost == before.turn - promise.made + charge
     and if is_kept { charge == 1 } else { fare.status is :waiting and charge == 1 + offer }
 }
+
+// Returns the position that the rivals plan from. They haven't heard of a promise that was made on
+// this turn. Once they have, they leave out the guest and the promise, with the fees that it has
+// run up so far.
+pub fn Atrium.known_to_rivals(self) -> Atrium {
+  claim result.promise is none and result.settlements == @settlements
+  claim result.turn == @turn and result.floors == @floors
+  claim result.fares
+    == if @promise is some(promise) and promise.made < @turn {
+      @fares[..promise.place] + @fares[promise.place + 1..]
+    } else {
+      @fares[..]
+    }
+
+  claim every car: Car, action: Action {
+    car == :you or result.allows(car, action) == @allows(car, action)
+  }
+
+  var fares = copy @fares
+  if @promise is some(promise) and promise.made < @turn { _ = fares.remove(promise.place) }
+  Atrium { ..self, fares, promise: none }
+}

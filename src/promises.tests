@@ -113,3 +113,17 @@ test "fees count in first pick, from the turn after they're charged" {
   atrium.play_turn([:open(:up), :open(:up), :wait])
   expect riders(atrium, winner) == "Bo"
 }
+
+test "the rivals count the fees of a promise that has ended, and not of the one that stands" {
+  var atrium = scene([1, 8, 8], [guest("Ada", 1, 2), guest("Bo", 5, 6), guest("Cy", 5, 6)])
+  atrium.make_promise("Ada")
+  drive(edit atrium, :you, [:wait, :open(:up)])
+  unpromised = atrium
+  atrium.make_promise("Bo")
+  expect atrium.known_to_rivals() == unpromised
+
+  drive(edit atrium, :you, [:wait])
+  known = atrium.known_to_rivals()
+  expect known.fares == [atrium.fares[0], atrium.fares[2]]
+  expect atrium.fees(:you) == 3 and known.fees(:you) == 2
+}

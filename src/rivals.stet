@@ -1,5 +1,5 @@
 // The computer operators. They're given an Atrium and nothing else, so they can see every car's
-// riders, but no guest who is yet to arrive.
+// riders, but no guest who is yet to arrive. Nor do they see a promise: see `known_to_rivals`.
 import ./atrium { Action, Atrium, Car, Fare, bell }
 import ./guests { Turn }
 import ./routes { Call }

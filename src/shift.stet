@@ -104,16 +104,24 @@ fn after_turn(atrium: Atrium, action: Action) -> Atrium {
   claim result.carries_out(atrium, moves(atrium, action))
   claim result.boards_in_order(atrium, moves(atrium, action))
 
-  otis = rivals.choose(atrium, :otis, :steady)
-  vera = rivals.choose(atrium, :vera, :snatcher)
+  known = atrium.known_to_rivals()
+  otis = rivals.choose(known, :otis, :steady)
+  vera = rivals.choose(known, :vera, :snatcher)
   var next = copy atrium
   next.play_turn([action, otis, vera])
   next
 }
 
-// Each rival's move is settled by the position at the start of the turn, and by their own style.
+// Each rival's move is settled by what they know at the start of the turn, and by their own style.
 spec fn moves(start: Atrium, yours: Action) -> [Action; 3] {
-  [yours, rivals.choose(start, :otis, :steady), rivals.choose(start, :vera, :snatcher)]
+  known = start.known_to_rivals()
+  [yours, rivals.choose(known, :otis, :steady), rivals.choose(known, :vera, :snatcher)]
+}
+
+// The rivals move just as they would have, on the turn on which you make a promise.
+pub proof fn rivals_hear_too_late(before: Atrium, after: Atrium, name: Str, yours: Action) {
+  require after.adds_promise(before, name)
+  claim moves(after, yours) == moves(before, yours)
 }
 
 fn admit_arrivals(edit atrium: Atrium, roster: [Guest]) {

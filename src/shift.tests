@@ -172,3 +172,41 @@ test "a promise is broken only once if you quit on turn 60" {
   while not shift.is_over() { shift.carry_on() }
   expect shift.atrium.fees(:you) == 60 + 1 and shift.atrium.settlements.size == 1
 }
+
+test "a rival opens in vain for a guest who was promised on that turn, and then ignores them" {
+  var shift = Shift.new([guest("Ada", 1, 2, offer: 15)]), floors = List<Floor>()
+  shift.make_promise("Ada")
+  for _ in 0..5 {
+    shift.play(:wait)
+    floors.push(shift.atrium.floor(:otis))
+  }
+
+  expect floors == [1, 2, 3, 4, 4] and shift.atrium.fares[0].status == :waiting
+}
+
+test "the rivals go the same way whoever you promise on that turn" {
+  var shift = Shift.new(guests.stream(each(0..2)))
+  while shift.atrium.turn <= 40 {
+    before = shift
+    action = rivals.choose(shift.atrium, :you, :steady)
+    shift.play(action)
+    for fare in before.atrium.fares.filter(fare => fare.status is :waiting) {
+      var tried = copy before
+      tried.make_promise(fare.guest.name)
+      tried.play(action)
+      expect tried.atrium.floors == shift.atrium.floors
+    }
+  }
+}
+
+// Wim's fare is too poor to sway a rival on turn 1, when they've yet to hear of the promise.
+test "from the next turn, the shift goes on as if the promised guest had never come" {
+  others = guests.stream(each(0..4)).filter(guest => guest.arrives > 1)
+  var promised = Shift.new([guest("Wim", 8, 1, offer: 1)] + others), plain = Shift.new(others)
+  promised.make_promise("Wim")
+  while plain.atrium.turn < 60 {
+    promised.play(:wait)
+    plain.play(:wait)
+    expect promised.atrium.known_to_rivals() == plain.atrium
+  }
+}
