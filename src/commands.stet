@@ -1,8 +1,8 @@
 // What the player can type, and what they're told about it.
-import ./atrium { Action, Atrium, Refusal }
+import ./atrium { Action, Atrium, PromiseRefusal, Refusal }
 import ./guests { Direction }
 
-pub type Command = play(Action) | help | quit
+pub type Command = play(Action) | promise(name: Text) | help | quit
 
 pub const help = """
   Earn more in tips than Otis and Vera. All three cars act at once, each turn.
@@ -10,6 +10,8 @@ pub const help = """
     o        open: riders get off, then all who are going your way get on
     ou, od   open for the guests going up, or down
     w        wait
+    p NAME   promise a guest (*), who then boards only your car. It costs
+             $1 a turn, and their tip too if you never come.
     Enter    carry on toward your next stop, or open when you're there
     h, q     show this help, or quit and let the rivals finish the shift
   [^ 68..] is a car going up, with riders for 6 and 8, and two free places.
@@ -23,8 +25,11 @@ pub fn parse(line: [u8], atrium: Atrium) -> Command? {
   // Until the player quits, their doors take on guests as anyone's do.
   claim result != some(:play(:unload))
 
-  text = try line.utf8()
-  match text.lower_ascii().words().list().join("") {
+  text = (try line.utf8()).lower_ascii()
+  words = text.words().list()
+  if words is ["p" | "promise", _, ..] { return :promise(words[1..].join(" ")) }
+
+  match words.join("") {
     "u" | "up" => :play(:move(:up))
     "d" | "down" => :play(:move(:down))
     "o" | "open" => :play(:open(atrium.door_direction(:you)))
@@ -110,4 +115,11 @@ pub table explain(refusal: Refusal) -> Str {
   :stop_owed    => "A rider wants this floor, so you have to open first."
   :reversing    => "You can't reverse while a rider still needs to go farther."
   :end_of_shaft => "The shaft ends here."
+}
+
+pub fn explain_promise(refusal: PromiseRefusal) -> Text {
+  match refusal {
+    :already_promised(name) => "You've already promised {name}."
+    :nobody_waiting => "Nobody of that name is waiting."
+  }
 }

@@ -16,6 +16,14 @@ test "a command can be short or long, in any case" {
   expect parse([0xff], atrium) is none
 }
 
+test "a promise needs a name, which is all the rest of the line" {
+  atrium = scene([4, 1, 8], [])
+  expect parse(each("p Jo", "promise jo", " PROMISE\tJO "), atrium) == :promise("jo")
+  expect parse("p J o", atrium) == :promise("j o")
+  expect parse(each("p", "p ", "promise", "pjo", "promiseJo", "pro Jo"), atrium) is none
+  expect parse("u p", atrium) == :play(:move(:up))
+}
+
 test "a bare open follows the riders, or else the first guest in the queue" {
   var atrium = scene([4, 1, 8], [guest("Ada", 4, 1), guest("Bo", 4, 8)])
   expect parse("o", atrium) == :play(:open(:down))

@@ -58,10 +58,16 @@ fn play(seed: Int) {
     before = copy shift.atrium
     if not shift.atrium.is_boarding() {
       shift.carry_on()
-    } else if take_turn(edit shift, edit input) is :quit {
-      Console.print("You clock off. Your car finishes its stops, and the rivals work on.")
-      finish(edit shift)
-      break
+    } else {
+      match take_turn(edit shift, edit input) {
+        :played => {}
+        :promised => continue
+        :quit => {
+          Console.print("You clock off. Your car finishes its stops, and the rivals work on.")
+          finish(edit shift)
+          break
+        }
+      }
     }
 
     show(before, shift.atrium)
@@ -97,15 +103,20 @@ fn finish(edit shift: Shift) {
   proof riders_pay_up((old shift).atrium, shift.atrium, :you)
 }
 
-type Outcome = played | quit
+type Outcome = played | promised | quit
 
-// Asks until the player makes a legal move or quits. The end of the input counts as quitting.
+// Asks until the player makes a legal move or a promise, or quits. The end of the input counts as
+// quitting. A promise leaves the turn still to be played.
 fn take_turn(edit shift: Shift, edit input: io.Reader) -> Outcome {
+  proved require shift.atrium.turn <= 60
   claim shift.guest_count() == (old shift).guest_count()
 
-  // Help, mistakes and refused moves cost nothing.
+  // Help, mistakes and refusals cost nothing.
   claim if succeeds and result is :played {
     shift.atrium.turn == (old shift).atrium.turn + 1
+  } else if succeeds and result is :promised {
+    last commands.parse returned some(:promise(name))
+      and shift.atrium.adds_promise((old shift).atrium, name)
   } else {
     identical(shift, old shift)
   }
@@ -124,6 +135,15 @@ fn take_turn(edit shift: Shift, edit input: io.Reader) -> Outcome {
       none => Console.print("That isn't a command. Type h for help.")
       some(:help) => Console.print(commands.help)
       some(:quit) => return :quit
+      some(:promise(name)) => {
+        guest = shift.make_promise(name) catch refusal {
+          Console.print(commands.explain_promise(refusal))
+          continue
+        }
+
+        Console.print("You promise to fetch {guest.name}.")
+        return :promised
+      }
       some(:play(action)) => {
         shift.play(action) catch refusal {
           Console.print(commands.explain(refusal))

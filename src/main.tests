@@ -145,6 +145,37 @@ test "a score of $100 leaves the score line in its columns" with scenarios {
   })
 }
 
+// With seed 1, Ida and Ned are waiting on turn 1, and Jo is yet to arrive.
+test "a promise and its refusals are each answered with the prompt again, on the same turn"
+    with scenarios {
+  answers: List<Text> = [
+    "That isn't a command. Type h for help.",
+    "Nobody of that name is waiting.",
+    "Nobody of that name is waiting.",
+    "You promise to fetch Ida.",
+    "You've already promised Ida.",
+    "You've already promised Ida.",
+  ]
+  prompt = "\nYour move (u up, d down, w wait):\n"
+  with_game(() => {
+    output = transcript("p\np Jo\np Bob\nPROMISE ida\np Ned\np Bob\n")
+    expect output.contains("|{prompt}{answers.join(prompt)}{prompt}You clock off.")
+    expect output.count("\nTurn ") == 1
+    expect output.contains("\nYou         $0    $8    -$8       0")
+  })
+}
+
+test "the help explains promises, after waiting" {
+  expect commands.help.contains(
+    [
+      "  w        wait",
+      "  p NAME   promise a guest (*), who then boards only your car. It costs",
+      "           $1 a turn, and their tip too if you never come.",
+      "  Enter ",
+    ].join("\n")
+  )
+}
+
 table typed(action: Action) -> Str {
   :move(:up)   => "u"
   :move(:down) => "d"

@@ -39,8 +39,9 @@ pub spec fn Atrium.promised_guest_waits(self) -> Bool {
 
 pub fn Atrium.promised_guest(self) -> Guest? { @fares[try @promised_place()].guest }
 
-// Promises the waiting guest of that name, in any case, or fails with a PromiseRefusal.
-pub fn Atrium.make_promise(edit self, name: Str) {
+// Promises the waiting guest of that name, in any case, and returns them. Otherwise it fails with a
+// PromiseRefusal.
+pub fn Atrium.make_promise(edit self, name: Str) -> Guest {
   proved require @turn <= bell
   claim succeeds == (old @promise is none and any fare in old @fares { is_waiting_as(fare, name) })
   claim if fails { identical(self, old self) } else { @adds_promise(old self, name) }
@@ -49,6 +50,7 @@ pub fn Atrium.make_promise(edit self, name: Str) {
   place =
     @fares.find_where(fare => is_waiting_as(fare, name)) else fail PromiseRefusal.nobody_waiting
   @promise = Promise { place, made: @turn, due: bell }
+  @fares[place].guest
 }
 
 fn is_waiting_as(fare: Fare, name: Str) -> Bool {

@@ -9,13 +9,13 @@ test "only a waiting guest can be promised, by their name in any case" {
     expect atrium == before
   }
 
-  atrium.make_promise(each("Cy", "cy", "CY"))
+  _ = atrium.make_promise(each("Cy", "cy", "CY"))
   expect atrium.promised_guest()?.name == "Cy" and atrium.turn == before.turn
 }
 
 test "a second promise is refused while the first stands, whatever the name" {
   var atrium = scene([1, 8, 8], [guest("Ada", 1, 2), guest("Bo", 5, 6)])
-  atrium.make_promise("ada")
+  _ = atrium.make_promise("ada")
   before = atrium
   expect atrium.make_promise(each("Ada", "Bo", "Zoe")) fails :already_promised("Ada")
   expect atrium == before
@@ -35,7 +35,7 @@ const queue: List<Guest> = [
 
 test "the guests behind a promised one board a rival's car past them" {
   var atrium = scene([8, 2, 2], queue)
-  atrium.make_promise("Bo")
+  _ = atrium.make_promise("Bo")
   atrium.play_turn([:wait, :open(:up), :open(:up)])
   expect Car.all.map(car => riders(atrium, car)) == ["", "Ada Cy Dev Eli", "Fay"]
   expect atrium.promised_guest()?.name == "Bo"
@@ -43,7 +43,7 @@ test "the guests behind a promised one board a rival's car past them" {
 
 test "a promised guest boards your car first, and then the queue does as usual" {
   var atrium = scene([2, 8, 8], queue)
-  atrium.make_promise("Fay")
+  _ = atrium.make_promise("Fay")
   drive(edit atrium, :you, [:open(:up)])
   expect riders(atrium, :you) == "Ada Bo Cy Fay" and atrium.promise is none
 }
@@ -51,7 +51,7 @@ test "a promised guest boards your car first, and then the queue does as usual" 
 test "a rival with first pick takes the queue, and leaves you the promised guest" {
   var atrium = scene([1, 2, 8], [guest("Gus", 1, 8)] + queue)
   drive(edit atrium, :you, [:open(:up), :move(:up)])
-  atrium.make_promise("Ada")
+  _ = atrium.make_promise("Ada")
   atrium.play_turn([:open(:up), :open(:up), :wait])
   expect riders(atrium, :you) == "Gus Ada Fay" and riders(atrium, :otis) == "Bo Cy Dev Eli"
 }
@@ -59,14 +59,14 @@ test "a rival with first pick takes the queue, and leaves you the promised guest
 test "a promise still stands after you open the other way, or with no room" {
   var atrium = scene([2, 8, 8], queue)
   drive(edit atrium, :you, [:open(each(Direction.all))])
-  atrium.make_promise("Fay")
+  _ = atrium.make_promise("Fay")
   drive(edit atrium, :you, [:open(atrium.heading(:you) else :down)])
   expect atrium.fares[5].status == :waiting and atrium.promised_guest()?.name == "Fay"
 }
 
 test "no promise outlasts turn 60" {
   var atrium = scene([8, 8, 8], queue)
-  atrium.make_promise("Ada")
+  _ = atrium.make_promise("Ada")
   drive(edit atrium, :you, List.filled(59, Action.wait))
   expect atrium.promise is not none
 
@@ -77,7 +77,7 @@ test "no promise outlasts turn 60" {
 test "each turn of a promise costs $1 as it ends, up to the one on which the guest boards" {
   var atrium = scene([4, 8, 8], [guest("Ada", 2, 3, offer: 9)]), scores = List<Int>()
   drive(edit atrium, :you, [:wait])
-  atrium.make_promise("Ada")
+  _ = atrium.make_promise("Ada")
   expect atrium.score(:you) == 0
 
   for action in [Action.move(:down), :move(:down), :open(:up), :move(:up), :open(:up)] {
@@ -97,7 +97,7 @@ test "a promise is kept on turn 60, or else broken for that turn's offer" {
   drive(edit atrium, :you, List.filled(57, Action.wait))
   ada = Guest { ..guest("Ada", 2, 3, offer: 7), arrives: 58 }
   atrium.admit(ada)
-  atrium.make_promise("Ada")
+  _ = atrium.make_promise("Ada")
   drive(edit atrium, :you, [:wait, :wait, action, :wait])
   expect atrium.settlements == [Settlement { guest: ada, turn: 60, is_kept, cost }]
   expect atrium.promise is none and atrium.fees(:you) == cost
@@ -108,7 +108,7 @@ test "fees count in first pick, from the turn after they're charged" {
   var atrium =
     scene([1, 2, 8], [guest("Ada", 1, 2, offer: 1), guest("Bo", 2, 5), guest("Cy", 7, 8)])
   drive(edit atrium, :you, [:open(:up), :move(:up), :open(:down)])
-  atrium.make_promise("Cy")
+  _ = atrium.make_promise("Cy")
   drive(edit atrium, :you, List.filled(turns, Action.wait))
   atrium.play_turn([:open(:up), :open(:up), :wait])
   expect riders(atrium, winner) == "Bo"
@@ -116,10 +116,10 @@ test "fees count in first pick, from the turn after they're charged" {
 
 test "the rivals count the fees of a promise that has ended, and not of the one that stands" {
   var atrium = scene([1, 8, 8], [guest("Ada", 1, 2), guest("Bo", 5, 6), guest("Cy", 5, 6)])
-  atrium.make_promise("Ada")
+  _ = atrium.make_promise("Ada")
   drive(edit atrium, :you, [:wait, :open(:up)])
   unpromised = atrium
-  atrium.make_promise("Bo")
+  _ = atrium.make_promise("Bo")
   expect atrium.known_to_rivals() == unpromised
 
   drive(edit atrium, :you, [:wait])

@@ -42,7 +42,7 @@ test "the order and the winner go by score, which may be negative" {
   var atrium = scene([1, 8, 4], served + [guest("Cy", 5, 6)])
   drive(edit atrium, :you, [:open(:up), :move(:up), :open(:up)])
   drive(edit atrium, :otis, [:open(:down), :move(:down), :open(:down)])
-  atrium.make_promise("Cy")
+  _ = atrium.make_promise("Cy")
   drive(edit atrium, :you, List.filled(turns, Action.wait))
 
   lines = write(atrium).lines()

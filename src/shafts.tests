@@ -61,7 +61,7 @@ test "the score line takes off fees, and keeps its columns for a negative score"
     (60, "    You -$61   Otis $0    Vera $0    Waiting"),
   )
   var atrium = scene([1, 1, 1], [guest("Ada", 2, 3)])
-  atrium.make_promise("Ada")
+  _ = atrium.make_promise("Ada")
   drive(edit atrium, :you, List.filled(turns, Action.wait))
   expect draw(atrium).lines()[1] == line
 }

@@ -39,8 +39,8 @@ pub fn Shift.new(guests: [Guest]) -> Shift {
   Shift { atrium, roster }
 }
 
-// Promises a guest without using the turn, or fails with a PromiseRefusal.
-pub fn Shift.make_promise(edit self, name: Str) {
+// Promises a guest without using the turn, and returns them, or fails with a PromiseRefusal.
+pub fn Shift.make_promise(edit self, name: Str) -> Guest {
   proved require @atrium.turn <= 60
   claim if fails { identical(self, old self) } else { @atrium.adds_promise(old @atrium, name) }
 

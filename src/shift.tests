@@ -154,7 +154,7 @@ test "Otis goes for a poor fare, and Vera passes it up" {
 test "quitting breaks a promise as that turn ends, and its guest is then anybody's" {
   (turns, fees) = each((0, 1 + 9), (2, 3 + 9), (3, 4 + 8))
   var shift = Shift.new([guest("Ada", 1, 2, offer: 9)])
-  shift.make_promise("Ada")
+  _ = shift.make_promise("Ada")
   for _ in 0..turns { shift.play(:wait) }
   shift.carry_on()
   expect shift.atrium.fares[0].status == :waiting and shift.atrium.promise is none
@@ -167,7 +167,7 @@ test "quitting breaks a promise as that turn ends, and its guest is then anybody
 
 test "a promise is broken only once if you quit on turn 60" {
   var shift = Shift.new([guest("Ada", 1, 2)])
-  shift.make_promise("Ada")
+  _ = shift.make_promise("Ada")
   while shift.atrium.turn < 60 { shift.play(:wait) }
   while not shift.is_over() { shift.carry_on() }
   expect shift.atrium.fees(:you) == 60 + 1 and shift.atrium.settlements.size == 1
@@ -175,7 +175,7 @@ test "a promise is broken only once if you quit on turn 60" {
 
 test "a rival opens in vain for a guest who was promised on that turn, and then ignores them" {
   var shift = Shift.new([guest("Ada", 1, 2, offer: 15)]), floors = List<Floor>()
-  shift.make_promise("Ada")
+  _ = shift.make_promise("Ada")
   for _ in 0..5 {
     shift.play(:wait)
     floors.push(shift.atrium.floor(:otis))
@@ -192,7 +192,7 @@ test "the rivals go the same way whoever you promise on that turn" {
     shift.play(action)
     for fare in before.atrium.fares.filter(fare => fare.status is :waiting) {
       var tried = copy before
-      tried.make_promise(fare.guest.name)
+      _ = tried.make_promise(fare.guest.name)
       tried.play(action)
       expect tried.atrium.floors == shift.atrium.floors
     }
@@ -203,7 +203,7 @@ test "the rivals go the same way whoever you promise on that turn" {
 test "from the next turn, the shift goes on as if the promised guest had never come" {
   others = guests.stream(each(0..4)).filter(guest => guest.arrives > 1)
   var promised = Shift.new([guest("Wim", 8, 1, offer: 1)] + others), plain = Shift.new(others)
-  promised.make_promise("Wim")
+  _ = promised.make_promise("Wim")
   while plain.atrium.turn < 60 {
     promised.play(:wait)
     plain.play(:wait)
