@@ -32,15 +32,35 @@ pub fn parse(line: [u8], atrium: Atrium) -> Command? {
   match words.join("") {
     "u" | "up" => :play(:move(:up))
     "d" | "down" => :play(:move(:down))
-    "o" | "open" => :play(:open(atrium.door_direction(:you)))
+    "o" | "open" => :play(:open(way_to_keep_promise(atrium) else atrium.door_direction(:you)))
     "ou" | "openup" => :play(:open(:up))
     "od" | "opendown" => :play(:open(:down))
     "w" | "wait" => :play(:wait)
-    "" => :play(atrium.duty(:you))
+    "" => :play(next_step(atrium))
     "h" | "help" | "?" => :help
     "q" | "quit" => :quit
     else => none
   }
+}
+
+// Returns your promised guest's direction, if you're on their floor and can take them.
+fn way_to_keep_promise(atrium: Atrium) -> Direction? {
+  guest = try atrium.promised_guest()
+  is_here = guest.from == atrium.floor(:you)
+  if is_here and atrium.can_take_on(:you, guest.direction()) { guest.direction() } else { none }
+}
+
+// Returns what Enter does. Riders come before fetching a promised guest from another floor.
+fn next_step(atrium: Atrium) -> Action {
+  claim atrium.allows(:you, result) and result != :unload
+  claim if atrium.promise is none { result == atrium.duty(:you) }
+
+  if way_to_keep_promise(atrium) is some(direction) { return :open(direction) }
+  if atrium.promised_guest() is some(guest) and atrium.load(:you) == 0 {
+    return :move(if guest.from > atrium.floor(:you) { :up } else { :down })
+  }
+
+  atrium.duty(:you)
 }
 
 // Lists the moves that are legal and would do something.

@@ -59,6 +59,44 @@ fn arriving(riders: [Guest], waiting: [Guest]) -> Atrium {
   atrium
 }
 
+test "Enter takes your empty car toward a promised guest, and a bare open is as it was" {
+  (floor, direction) = each((1, Direction.down), (8, Direction.up))
+  var atrium = scene([4, 1, 8], [guest("Ada", 4, 2), guest("Bo", floor, 5)])
+  _ = atrium.make_promise("Bo")
+  expect parse("", atrium) == :play(:move(direction))
+  expect parse("o", atrium) == :play(:open(:down))
+}
+
+test "on a promised guest's floor, Enter and a bare open go their way if you can take them" {
+  waiting = [guest("Cy", 5, 1), guest("Dev", 5, 8)]
+  var atrium = each(
+    scene([5, 1, 8], waiting),
+    arriving(List.filled(4, guest("Ada", 4, 5)), waiting),
+    arriving([guest("Ada", 6, 5)], waiting),
+    arriving(List.filled(3, guest("Ada", 4, 8)), waiting),
+  )
+  unpromised = atrium
+  _ = atrium.make_promise("Dev")
+  expect parse(each("", "o"), atrium) == :play(:open(:up))
+  expect prompt(atrium) == prompt(unpromised)
+}
+
+test "a promise doesn't steer a car that's full, committed the other way, or busy elsewhere" {
+  waiting = [guest("Cy", 5, 1), guest("Dev", 5, 8), guest("Eli", 2, 8)]
+  (riders, name) = each(
+    (List.filled(4, guest("Ada", 4, 8)), "Dev"),
+    (List.filled(1, guest("Ada", 4, 8)), "Cy"),
+    (List.filled(1, guest("Ada", 4, 8)), "Eli"),
+    (List.filled(1, guest("Ada", 4, 5)), "Eli"),
+  )
+  unpromised = arriving(riders, waiting)
+  var atrium = copy unpromised
+  _ = atrium.make_promise(name)
+  line = each("", "o")
+  expect parse(line, atrium) == parse(line, unpromised)
+  expect prompt(atrium) == prompt(unpromised)
+}
+
 test "the prompt offers to let off only, as the last riders get off beside a one-way queue" {
   (from, here, to, keys) = each(
     (4, 5, 2, "ou"),
