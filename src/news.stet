@@ -1,5 +1,5 @@
 // Puts into words what happened on the turn that has just been played.
-import ./atrium { Atrium, Car, bell, capacity }
+import ./atrium { Atrium, Car, Settlement, bell, capacity }
 import ./guests { Guest }
 
 // `before` is the position at the start of that turn, and `atrium` is the one that it led to.
@@ -8,6 +8,10 @@ pub fn last_turn(before: Atrium, atrium: Atrium) -> List<Text> {
   for car in Car.all {
     if deliveries(atrium, car) is some(line) { lines.push(line) }
     if pickups(before, atrium, car) is some(line) { lines.push(line) }
+    if just_settled(atrium, car) is some(ended) {
+      outcome = if ended.is_kept { "kept" } else { "broken" }
+      lines.push("Promise to {ended.guest.name} {outcome}, for ${ended.cost}.")
+    }
   }
 
   newcomers = atrium.fares.filter(fare => fare.guest.arrives == atrium.turn)
@@ -40,11 +44,19 @@ fn pickups(before: Atrium, atrium: Atrium, car: Car) -> Text? {
 
   first = try boarded.first()
   names = boarded.map(fare => "{fare.guest.name}").join(", ")
-  match runner_up(before, atrium, car, first.guest) {
+  keeps_promise = just_settled(atrium, car) is some(ended) and ended.is_kept
+  beaten = if keeps_promise { none } else { runner_up(before, atrium, car, first.guest) }
+  match beaten {
     none => "{car.operator} picked up {names}."
     some(:you) => "{car.operator} snatched {names} from under your nose!"
     some(rival) => "{car.operator} snatched {names} from {rival.operator}!"
   }
+}
+
+// Returns the operator's promise if it ended on the turn that has just been played.
+fn just_settled(atrium: Atrium, car: Car) -> Settlement? {
+  ended = try atrium.settlements.last()
+  if car == :you and ended.turn == atrium.turn - 1 { ended } else { none }
 }
 
 // Returns another car that's within a floor of where the guest boarded, and could have had them.

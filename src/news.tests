@@ -99,3 +99,37 @@ test "the bell rings after turn 60" {
   expect news_of(edit atrium, :you, :wait).is_empty()
   expect news_of(edit atrium, :you, :wait)[0].starts_with("The bell rings!")
 }
+
+test "a kept promise is told once, after your other news, and its pickup is no snatch" {
+  waiting = [guest("Bo", 4, 6), guest("Jo", 4, 5), guest("Cy", 8, 1), guest("Dev", 4, 1)]
+  var atrium = scene([3, 8, 4], [guest("Ada", 3, 4)] + waiting)
+  _ = atrium.make_promise("Jo")
+  drive(edit atrium, :you, [:open(:up), :move(:up)])
+  before = atrium
+  atrium.play_turn([:open(:up), :open(:down), :wait])
+  expect last_turn(before, atrium) == [
+    "You delivered Ada (+$5).",
+    "You picked up Bo, Jo.",
+    "Promise to Jo kept, for $3.",
+    "Otis picked up Cy.",
+  ]
+  expect news_of(edit atrium, :you, :wait).is_empty()
+}
+
+test "a pickup without the promised guest can still be a snatch, even as the promise is broken" {
+  var atrium = scene([4, 1, 4], [guest("Ada", 4, 6), guest("Jo", 4, 1)])
+  drive(edit atrium, :you, List.filled(58, Action.wait))
+  _ = atrium.make_promise("Jo")
+  expect news_of(edit atrium, :you, :wait).is_empty()
+  expect news_of(edit atrium, :you, :open(:up))[..2]
+    == ["You snatched Ada from Vera!", "Promise to Jo broken, for $3."]
+}
+
+test "a rival's pickup can be a snatch on the turn that you keep a promise" {
+  var atrium = scene([4, 4, 5], [guest("Jo", 4, 6), guest("Ada", 4, 1)])
+  _ = atrium.make_promise("Jo")
+  before = atrium
+  atrium.play_turn([:open(:up), :open(:down), :wait])
+  expect last_turn(before, atrium)
+    == ["You picked up Jo.", "Promise to Jo kept, for $1.", "Otis snatched Ada from Vera!"]
+}

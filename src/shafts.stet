@@ -1,5 +1,5 @@
 // Draws the three shafts, with the guests who are waiting beside them.
-import ./atrium { Atrium, Car, Fare, bell, capacity }
+import ./atrium { Atrium, Car, bell, capacity }
 import ./guests { Direction, Floor, lobby, top_floor }
 
 // A longer queue goes on to more lines, so that the picture fits in 80 columns.
@@ -30,9 +30,13 @@ pub fn dollars(amount: Int) -> Text {
 }
 
 fn draw_floor(atrium: Atrium, floor: Floor) -> List<Text> {
-  queue = atrium.fares
-    .filter(fare => fare.status is :waiting and fare.guest.from == floor)
-    .map(fare => draw_guest(atrium, fare))
+  var queue = List<Text>()
+  for place, fare in atrium.fares {
+    if fare.status is :waiting and fare.guest.from == floor {
+      queue.push(draw_guest(atrium, place))
+    }
+  }
+
   shafts = Car.all.map(car => {
     if atrium.floor(car) == floor { draw_car(atrium, car) } else { draw_gap(atrium, car, floor) }
   })
@@ -63,7 +67,8 @@ fn draw_car(atrium: Atrium, car: Car) -> Text {
   "[{arrow(atrium.heading(car))} {stops.map(stop => "{stop}").join("").pad_end(capacity, '.')}]"
 }
 
-fn draw_guest(atrium: Atrium, fare: Fare) -> Text {
-  guest = fare.guest
-  "{guest.name} {arrow(guest.direction())}{guest.to} ${guest.tip(atrium.turn)}"
+fn draw_guest(atrium: Atrium, place: Size) -> Text {
+  guest = atrium.fares[place].guest
+  mark = if atrium.promised_place() == place { "*" } else { "" }
+  "{guest.name} {arrow(guest.direction())}{guest.to} ${guest.tip(atrium.turn)}{mark}"
 }

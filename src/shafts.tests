@@ -65,3 +65,13 @@ test "the score line takes off fees, and keeps its columns for a negative score"
   drive(edit atrium, :you, List.filled(turns, Action.wait))
   expect draw(atrium).lines()[1] == line
 }
+
+test "the promised guest is marked while the promise stands, and the queue keeps its columns" {
+  crowd = [guest("Ada", 1, 3, offer: 15), guest("Fay", 1, 3, offer: 15), guest("Jo", 1, 8)]
+  var atrium = scene([8, 8, 8], crowd)
+  _ = atrium.make_promise("Fay")
+  expect draw(atrium).ends_with("| Ada ^3 $15  Fay ^3 $15* Jo ^8 $5")
+
+  drive(edit atrium, :you, List.filled(60, Action.wait))
+  expect draw(atrium).ends_with("| Ada ^3 $1   Fay ^3 $1   Jo ^8 $1")
+}
