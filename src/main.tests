@@ -367,3 +367,151 @@ test "the rivals finish a shift that's cut short, with the guests whom your car 
     expect run_command("--seed {seed}", input: moves).stdout.ends_with("\n{results}\n")
   })
 }
+
+// Each shift has the lines that tell of a promise or mark its guest, and then its results.
+const shifts_with_promises: List<(Int, Text, Text, Text)> = [
+  (
+    1,
+    "u\no\n\np Jo\n\n\n\n\n\n\nq\n",
+    """
+      You promise to fetch Jo.
+      4 |          | [^ 58..] |          | Jo ^5 $15*
+      4 |          |          |          | Jo ^5 $15*
+      4 | [  ....] |          |          | Jo ^5 $14*
+      Promise to Jo kept, for $4.
+      """,
+    """
+      Otis       $89    $0    $89      19           5.0            17
+      Vera       $69    $0    $69      14           5.4            13
+      You        $18    $4    $14       2           2.0             3
+      Left waiting: Pia (waited 4).
+      Otis wins.
+      """,
+  ),
+  (
+    1,
+    "p\np Jo\np Bob\nPROMISE ida\np Ned\np Bob\nh\n\n\np Ned\nq\n",
+    """
+      You promise to fetch Ida.
+      You've already promised Ida.
+      You've already promised Ida.
+      3 | [  ....] |    :     |          | Ned ^5 $2   Ida ^8 $7*
+      Promise to Ida kept, for $2.
+      """,
+    """
+      Vera       $88    $0    $88      17           6.6            27
+      Otis       $72    $0    $72      16           5.7            23
+      You         $9    $2     $7       2           1.0             1
+      Left waiting: Pia (waited 4).
+      Vera wins.
+      """,
+  ),
+  (
+    0,
+    "p Lev\n\n",
+    """
+      You promise to fetch Lev.
+      1 |          | [^ 7...] |          | Lev ^8 $4*  Liv ^5 $4
+      """,
+    """
+      Vera       $91    $0    $91      20           5.3            32
+      Otis       $83    $0    $83      14           4.8            16
+      You         $0    $6    -$6       0             -             -
+      Left waiting: Raj (waited 17), Jo (waited 12).
+      Vera wins.
+      """,
+  ),
+  (
+    576,
+    "p Gus\no\nq\n",
+    """
+      You promise to fetch Gus.
+      Promise to Gus kept, for $1.
+      """,
+    """
+      Otis       $91    $0    $91      18           3.7            13
+      Vera       $75    $0    $75      12           4.2            10
+      You         $6    $1     $5       1           0.0             0
+      Left waiting: Xin (waited 53), Eli (waited 6), Nia (waited 6), Oda (waited 4), Abe (waited 4).
+      Otis wins.
+      """,
+  ),
+  (
+    345,
+    "u\nod\n\np Hal\n\nq\n",
+    """
+      You promise to fetch Hal.
+      Promise to Hal kept, for $1.
+      """,
+    """
+      Otis       $49    $0    $49      15           5.9            28
+      Vera       $45    $0    $45      17           5.0            15
+      You        $19    $1    $18       4           0.8             1
+      Every guest was delivered.
+      Otis wins.
+      """,
+  ),
+  (
+    602,
+    "p Bea\n\n\np Gia\n\n\n\n\nq\n",
+    """
+      You promise to fetch Bea.
+      5 | [  ....] |    :     |          | Gia v1 $4   Bea ^6 $5*
+      Promise to Bea kept, for $2.
+      You promise to fetch Gia.
+      5 |          |    :     | [  ....] | Gia v1 $3*
+      5 |          |    :     |    :     | Gia v1 $3*  Ida v1 $7
+      5 | [  ....] |    :     | [  ....] | Gia v1 $3*  Ida v1 $7
+      Promise to Gia kept, for $4.
+      """,
+    """
+      Vera       $88    $0    $88      17           5.4            17
+      Otis       $67    $0    $67      15           7.9            31
+      You        $15    $6     $9       3           2.3             5
+      Left waiting: Max (waited 7).
+      Vera wins.
+      """,
+  ),
+  (
+    619,
+    "ou\n\np Ned\nq\n",
+    """
+      You promise to fetch Ned.
+      """,
+    """
+      Vera      $113    $0   $113      17           5.2            19
+      Otis       $74    $0    $74      15           3.8            13
+      You        $20    $5    $15       2           0.0             0
+      Left waiting: Ada (waited 6), Xin (waited 4).
+      Vera wins.
+      """,
+  ),
+  (
+    138,
+    "u\nu\nod\nd\nd\nd\nod\nd\nod\nd\nou\nu\nu\nu\nod\nd\nd\nd\nou\nu\nu\nu\nu\nu\n"
+      + "ou\nu\nou\nd\nd\nd\nod\nd\nou\nu\nu\nod\nd\nod\nd\nd\nd\nou\nu\nu\nu\nu\nu\nou\n"
+      + "u\nu\nod\nd\nod\n\nod\n\n\n\np Tia\n\n\n",
+    """
+      You promise to fetch Tia.
+      2 |          | [  ....] |          | Tia ^6 $5*
+      Promise to Tia broken, for $7.
+      """,
+    """
+      You        $77    $7    $70      15           3.4            14
+      Otis       $70    $0    $70      10           2.7             8
+      Vera       $54    $0    $54       8           1.1             2
+      Left waiting: Bea (waited 8), Tia (waited 5), Ada (waited 4).
+      It's a tie: You and Otis.
+      """,
+  ),
+]
+
+test "promises are kept, broken by quitting and broken by the bell, as the owner recorded"
+    with scenarios {
+  (seed, moves, told, results) = each(shifts_with_promises)
+  with_game(() => {
+    output = run_command("--seed {seed}", input: moves).stdout.replace(commands.help, "")
+    expect output.lines().filter(line => line.contains("romise") or line.has('*')) == told.lines()
+    expect output.ends_with("\n{results}\n")
+  })
+}

@@ -1,4 +1,5 @@
 import random
+import ./commands
 import ./guests
 import ./scenes { guest, riders }
 
@@ -209,4 +210,50 @@ test "from the next turn, the shift goes on as if the promised guest had never c
     plain.play(:wait)
     expect promised.atrium.known_to_rivals() == plain.atrium
   }
+}
+
+// The ledger is kept from outside. The player promises at random, mostly presses Enter, and quits
+// on `last_turn`, unless the bell comes first.
+test "in random play, a promised guest boards no other car, and you pay exactly the fees" {
+  (seed, last_turn) = (each(0..8), each(25, 60, 61))
+  var shift = Shift.new(guests.stream(seed)), rng = random.new(seed)
+  var promised: Int? = none, made = 0, owed = 0
+  while not shift.is_over() {
+    turn = shift.atrium.turn
+    place = rng.below(shift.atrium.fares.size)
+    if turn <= min(last_turn, 60) and shift.atrium.fares[place].status is :waiting {
+      if promised is none {
+        _ = shift.make_promise(shift.atrium.fares[place].guest.name)
+        promised = place
+        made += 1
+      } else {
+        expect shift.make_promise(shift.atrium.fares[place].guest.name) fails :already_promised(_)
+      }
+    }
+
+    if turn >= last_turn {
+      shift.carry_on()
+    } else {
+      some(:play(action)) =
+        commands.parse(["", "", "o", "w"][rng.below(4)], shift.atrium) else panic("not a move")
+      shift.play(action)
+    }
+
+    if promised is some(at) {
+      fare = shift.atrium.fares[at]
+      expect fare.status is :waiting or fare.rides(:you)
+      owed += 1
+      if fare.rides(:you) {
+        promised = none
+      } else if turn == min(last_turn, 60) {
+        owed += max(1, fare.guest.offer - (turn - fare.guest.arrives) / 3)
+        promised = none
+      }
+    }
+
+    expect shift.atrium.score(:you) == shift.atrium.tips(:you) - owed
+    expect shift.atrium.promised_place() == promised
+  }
+
+  expect made > 0 and shift.atrium.settlements.size == made
 }
