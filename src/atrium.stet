@@ -411,7 +411,7 @@ pub fn Atrium.play_turn(edit self, actions: [Action; 3]) {
   claim @turn == old @turn + 1 and @fares.size == (old @fares).size
   claim @carries_out(old self, actions)
   claim @boards_in_order(old self, actions)
-  claim @charges_for_turn(old self)
+  claim if (old self).promised_guest_waits() { @charges_for_turn(old self) }
 
   [first, second, third] = @pick_order() else panic("there are three cars")
   prove first != second and first != third and second != third
@@ -552,7 +552,7 @@ pub proof fn duty_pays_off(before: Atrium, after: Atrium, actions: [Action; 3], 
 }
 
 pub fn Atrium.score(self, car: Car) -> Int {
-  claim result == @tips(car) - @fees(car)
+  claim result == @tips(car) - if car == :you { @fees_charged() } else { 0 }
 
   @tips(car) - @fees(car)
 }

@@ -39,6 +39,9 @@ fn play(seed: Int) {
   // The report comes before the bell only if all 36 guests have arrived.
   claim before report.write(atrium) { atrium.turn > 60 or atrium.fares.size == 36 }
 
+  // Every promise has ended by then.
+  claim before report.write(atrium) { atrium.promise is none }
+
   // Your car winds down only after the bell or after you quit, and nobody boards it once you have.
   claim before Shift.carry_on(position) { position.atrium.turn > 60 or take_turn returned :quit }
   claim before report.write(atrium) {
@@ -88,6 +91,9 @@ fn finish(edit shift: Shift) {
   claim shift.atrium.load(:you) == 0
   claim if shift.atrium.tips(:you) returns tips { tips == (old shift).atrium.tips_expected(:you) }
 
+  // A promise is broken on the turn that you quit, and costs nothing after it.
+  claim shift.atrium.has_given_up((old shift).atrium)
+
   // Once it's empty, it stays where it is.
   claim before Shift.play(position, action) { position.atrium.load(:you) > 0 or action == :wait }
 
@@ -95,6 +101,7 @@ fn finish(edit shift: Shift) {
     invariant shift.atrium.turn + shift.turns_left()
       <= (old shift).atrium.turn + (old shift).turns_left()
     invariant shift.atrium.has_same_guests((old shift).atrium, :you)
+    invariant identical(shift, old shift) or shift.atrium.has_given_up((old shift).atrium)
     decreases shift.turns_left()
 
     shift.carry_on()
@@ -115,8 +122,7 @@ fn take_turn(edit shift: Shift, edit input: io.Reader) -> Outcome {
   claim if succeeds and result is :played {
     shift.atrium.turn == (old shift).atrium.turn + 1
   } else if succeeds and result is :promised {
-    last commands.parse returned some(:promise(name))
-      and shift.atrium.adds_promise((old shift).atrium, name)
+    shift.atrium.adds_promise((old shift).atrium)
   } else {
     identical(shift, old shift)
   }
@@ -126,6 +132,11 @@ fn take_turn(edit shift: Shift, edit input: io.Reader) -> Outcome {
     identical(position, old shift)
       and last commands.parse returned some(:play(typed))
       and typed == action
+  }
+
+  // Likewise, the only name that's ever promised is the one that was just typed.
+  claim before Shift.make_promise(_, name) {
+    last commands.parse returned some(:promise(typed)) and typed == name
   }
 
   loop {

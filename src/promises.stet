@@ -44,7 +44,10 @@ pub fn Atrium.promised_guest(self) -> Guest? { @fares[try @promised_place()].gue
 pub fn Atrium.make_promise(edit self, name: Str) -> Guest {
   proved require @turn <= bell
   claim succeeds == (old @promise is none and any fare in old @fares { is_waiting_as(fare, name) })
-  claim if fails { identical(self, old self) } else { @adds_promise(old self, name) }
+  claim if fails { identical(self, old self) } else { @adds_promise(old self) }
+  claim if succeeds {
+    @promised_guest() == result and result.name.equals_no_case_ascii(name)
+  }
 
   if @promised_guest() is some(guest) { fail PromiseRefusal.already_promised(guest.name) }
   place =
@@ -57,12 +60,12 @@ fn is_waiting_as(fare: Fare, name: Str) -> Bool {
   fare.status is :waiting and fare.guest.name.equals_no_case_ascii(name)
 }
 
-// Says whether this differs from `before` only by a new promise, to a waiting guest of that name.
-pub spec fn Atrium.adds_promise(self, before: Atrium, name: Str) -> Bool {
+// Says whether this differs from `before` only by a new promise, to a guest who's waiting.
+pub spec fn Atrium.adds_promise(self, before: Atrium) -> Bool {
   promise = @promise else return false
   before.promise is none
     and (promise.made, promise.due) == (@turn, 60)
-    and is_waiting_as(@fares[promise.place], name)
+    and @fares[promise.place].status is :waiting
     and (@turn, @floors) == (before.turn, before.floors)
     and @fares == before.fares
     and @settlements == before.settlements
@@ -120,6 +123,35 @@ pub spec fn Atrium.charges_for_turn(self, before: Atrium) -> Bool {
     and (ended.guest, ended.turn, ended.is_kept) == (fare.guest, before.turn, is_kept)
     and ended.cost == before.turn - promise.made + charge
     and if is_kept { charge == 1 } else { fare.status is :waiting and charge == 1 + offer }
+}
+
+// Says whether any promise that stood in `before` was broken as that turn ended, for $1 and the
+// guest's offer, and nothing else has been charged since.
+pub spec fn Atrium.has_given_up(self, before: Atrium) -> Bool {
+  charge = @fees_charged() - before.fees_charged()
+  promise = before.promise else return @has_same_promises(before)
+  guest = before.fares[promise.place].guest
+  ended = @settlements.last() else return false
+  @promise is none
+    and @settlements == before.settlements + [ended]
+    and (ended.guest, ended.turn, ended.is_kept) == (guest, before.turn, false)
+    and charge == 1 + max(guest.offer - (before.turn - guest.arrives) / 3, 1)
+}
+
+// You never pay for a guest and then lose them. No rival takes them, and if you open for them with
+// a place free once your riders are off, they board, whoever else is waiting or opens with you.
+pub proof fn promised_guest_is_yours(before: Atrium, after: Atrium, actions: [Action; 3]) {
+  require before.promise is not none and before.promised_guest_waits()
+  require after.carries_out(before, actions) and after.boards_in_order(before, actions)
+
+  spec place = before.promised_place() else 0
+  spec guest = before.fares[place].guest
+  spec here = before.floor(:you)
+  spec staying = before.fares.count(fare => fare.rides(:you) and fare.guest.to != here)
+  claim after.fares[place].status is :waiting or after.fares[place].rides(:you)
+  claim if here == guest.from and actions[0] == :open(guest.direction()) and staying < 4 {
+    after.fares[place].rides(:you)
+  }
 }
 
 // Returns the position that the rivals plan from. They haven't heard of a promise that was made on

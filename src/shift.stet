@@ -42,7 +42,9 @@ pub fn Shift.new(guests: [Guest]) -> Shift {
 // Promises a guest without using the turn, and returns them, or fails with a PromiseRefusal.
 pub fn Shift.make_promise(edit self, name: Str) -> Guest {
   proved require @atrium.turn <= 60
-  claim if fails { identical(self, old self) } else { @atrium.adds_promise(old @atrium, name) }
+  claim never panics
+  claim if succeeds { @atrium.promised_guest() == result }
+  claim if fails { identical(self, old self) } else { @atrium.adds_promise(old @atrium) }
 
   @atrium.make_promise(name)
 }
@@ -57,6 +59,7 @@ pub fn Shift.play(edit self, action: Action) {
   claim succeeds == (old @atrium).allows(:you, action)
   claim if fails { identical(self, old self) }
   claim if succeeds { @atrium.turn == (old @atrium).turn + 1 }
+  claim if succeeds { @atrium.charges_for_turn(old @atrium) }
 
   // The turn comes out as it would if no other guest were ever to arrive.
   claim if succeeds { extends(@atrium, after_turn(old @atrium, action)) }
@@ -74,6 +77,7 @@ pub fn Shift.carry_on(edit self) {
   claim @turns_left() <= max((old self).turns_left() - 1, 0)
   claim @atrium.has_same_guests(old @atrium, :you)
   claim if (old @atrium).load(:you) == 0 { @atrium.floor(:you) == (old @atrium).floor(:you) }
+  claim @atrium.has_given_up(old @atrium)
 
   @atrium.bring_promise_due()
   spec before = @atrium
@@ -103,6 +107,7 @@ fn after_turn(atrium: Atrium, action: Action) -> Atrium {
   claim result.follows(atrium)
   claim result.carries_out(atrium, moves(atrium, action))
   claim result.boards_in_order(atrium, moves(atrium, action))
+  claim if atrium.promised_guest_waits() { result.charges_for_turn(atrium) }
 
   known = atrium.known_to_rivals()
   otis = rivals.choose(known, :otis, :steady)
@@ -119,8 +124,8 @@ spec fn moves(start: Atrium, yours: Action) -> [Action; 3] {
 }
 
 // The rivals move just as they would have, on the turn on which you make a promise.
-pub proof fn rivals_hear_too_late(before: Atrium, after: Atrium, name: Str, yours: Action) {
-  require after.adds_promise(before, name)
+pub proof fn rivals_hear_too_late(before: Atrium, after: Atrium, yours: Action) {
+  require after.adds_promise(before)
   claim moves(after, yours) == moves(before, yours)
 }
 
