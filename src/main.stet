@@ -56,7 +56,7 @@ fn play(seed: Int) {
   while not shift.is_over() {
     invariant shift.atrium.turn + shift.turns_left() <= 61 + 11
     invariant show.calls.size == shift.atrium.turn
-    invariant shift.guest_count() == 36
+    invariant shift.guest_count() == 36  // This is why an early end means that all 36 arrived.
 
     before = copy shift.atrium
     if not shift.atrium.is_boarding() {

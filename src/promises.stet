@@ -138,8 +138,8 @@ pub spec fn Atrium.has_given_up(self, before: Atrium) -> Bool {
     and charge == 1 + max(guest.offer - (before.turn - guest.arrives) / 3, 1)
 }
 
-// You never pay for a guest and then lose them. No rival takes them, and if you open for them with
-// a place free once your riders are off, they board, whoever else is waiting or opens with you.
+// No rival takes a guest whom you're paying for. If you open for them with a place free once your
+// riders are off, they board, whoever else is waiting or opens with you.
 pub proof fn promised_guest_is_yours(before: Atrium, after: Atrium, actions: [Action; 3]) {
   require before.promise is not none and before.promised_guest_waits()
   require after.carries_out(before, actions) and after.boards_in_order(before, actions)
