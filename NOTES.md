@@ -1,7 +1,7 @@
 # Notes
 
 ## Open questions
-- Should the rivals count a standing promise's fees when they work out who'd have first pick? They're to choose as if the promise didn't exist, so for now they don't, and count only the fees of promises that have ended. The real first pick counts every fee, so a rival can expect to win a tie and lose it.
+- Should the rivals count a standing promise's fees when they work out who'd have first pick? They're to choose as if the promise didn't exist, so for now they don't, and count only the fees of promises that have ended. The real first pick counts every fee, so a rival can expect to win a tie and lose it. The ticket's eight cases come out the same either way.
 
 ## Rules that must always hold
 1. Every guest is yet to arrive, waiting, riding one car or delivered, and goes through those in that order. Nobody is lost or turns up twice.

@@ -1,7 +1,7 @@
 # Glass Elevator Rivals
 
 A passenger-snatching game for the terminal. You run one of three glass elevators in an eight-floor
-hotel, and have 60 turns to earn more in tips than the computer's two operators. They can see your
+hotel, and have 60 turns to outscore the computer's two operators in tips. They can see your
 riders, so they know where you have to go next. Otis plans steady sweeps. Vera is choosier, and
 will pass up a better tip to take a guest from under your nose.
 
@@ -34,13 +34,14 @@ $15, but you have a rider to let off first.
 | `o` | open: riders get off, and then everyone who's going your way gets on, up to four |
 | `ou`, `od` | open for the guests going up, or down |
 | `w` | wait |
+| `p NAME` | promise a waiting guest that you're coming |
 | Enter | carry on toward your next stop, or open when you're there |
 | `h`, `q` | see the help, or quit and let the rivals finish the shift |
 
 All three cars act at once. You can't reverse while a rider needs to go farther, or leave a rider's
 floor without opening. A waiting guest's tip drops $1 every three turns, down to $1. It's fixed
 when they board, and paid on delivery. Nobody boards after turn 60. The cars then finish their
-stops, and the shift ends with everyone's tips and their guests' waiting times.
+stops, and the shift ends with everyone's scores and their guests' waiting times.
 
 Open doors can't turn a guest away. But as your last riders get off, you can leave an awkward fare
 behind by opening for the other direction, even on floor 1 or 8. If everyone who's waiting there is
@@ -49,6 +50,36 @@ The rivals never do this.
 
 If you quit, or the input ends, your car delivers its riders and takes on nobody else.
 
+## Promises
+`p NAME`, or `promise NAME`, reserves a waiting guest, at a price. It uses no turn. You can have one
+promise at a time, and you can't take it back.
+
+In the position above, Otis is about to pass Jo. Type `p Jo`, and then four empty lines.
+Your rider gets off, and Otis goes by, with Jo marked as yours:
+
+    4 |          | [^ 58..] |          | Jo ^5 $15*
+
+Then your car comes down two floors and opens:
+
+    You picked up Jo.
+    Promise to Jo kept, for $4.
+
+Jo tips $14 on delivery, which leaves you $10 ahead.
+
+- **Boarding.** The guest boards only your car, and those behind them board other cars past them.
+  When you open for their direction with room, they board first, which keeps the promise. Their tip
+  drops as ever while they wait.
+- **Fees.** Each turn costs $1 as it ends, including the one on which they board. If they're still
+  waiting at the end of turn 60, or of the turn on which you quit or the input ends, the promise is
+  broken. You also pay what they were offering on that turn, and they're an ordinary guest again.
+- **Scores.** A score is tips less fees, and may be negative. It's what the score line shows, and it
+  decides the winner, and first pick between equally full cars. Nobody receives the fees.
+- **Rivals.** They never promise. They hear of yours only when that turn ends, so they may open for
+  the guest in vain. From then on, they plan as if neither the guest nor the promise existed.
+- **Driving.** On the guest's floor, if you can take them, `o` and Enter open for their direction.
+  Elsewhere, Enter moves your empty car toward them. Your doors still can't turn anyone away, so a
+  new rider may carry you the wrong way while the fees run.
+
 ## What's proved
 For any list of guests and any moves:
 - Every guest is yet to arrive, waiting, riding one car or delivered, in that order. Each appears on
@@ -56,20 +87,28 @@ For any list of guests and any moves:
 - No rider is ever carried away from their floor, and no car holds more than four.
 - On every turn, each of the three cars does just what its operator chose. Open doors let off every
   rider for that floor. Until the bell, they leave nobody behind who's going that way while there's
-  room, unless they're your car's and you've quit.
+  room, except your car's once you've quit, and a rival's with a guest whom you've promised.
 - Once you've quit, nobody boards your car. Every rider who was aboard is delivered and pays you,
   and the empty car stays where it is.
-- Guests board in order of arrival. Cars that open together fill up in order: the one with fewest
-  riders at the start of the turn, then the one with least in tips, then You, Otis and Vera.
+- Guests board in order of arrival, apart from a promised one. Cars that open together fill up in
+  order: the one with fewest riders at the start of the turn, then the one with the lowest score,
+  then You, Otis and Vera.
 - A rival's move comes from the position at the start of the turn and their own style, which is
   steady for Otis and snatching for Vera. So it can't depend on your move of that turn, or on guests
   who are yet to arrive.
+- A promise uses no turn and changes nothing else. While it stands, its guest boards no other car,
+  and boards yours first if you open for them with room.
+- Every promise ends just once, before the report. It's kept if the guest boards, and otherwise
+  broken as turn 60 ends, or the turn on which you quit. You pay $1 for each of its turns, and that
+  last turn's offer if it's broken. Nobody pays any other fee, and a score is tips less fees.
+- No rival's move depends on a promise that you made on that turn. On its later turns, they choose
+  from the position without that guest, that promise or its fees.
 - Rivals make only legal moves. You always have one, and only illegal ones are refused. A refusal,
   help or a mistyped command changes nothing.
 - The move behind "let off only" is legal, and leaves your car empty.
 - An operator's tips are exactly what the guests they delivered were offering as they boarded. No
   tip is paid twice or taken back. The report names a sole winner just when one operator has the
-  most, and names that one.
+  highest score, and names that one.
 - Until the bell, a shift is over just when every guest has been delivered, and after it just when
   every car is empty.
 - The rivals' planning always ends, and playing a turn can't crash. No more than 11 turns are played
@@ -92,6 +131,9 @@ offers $2 to $7 or $11 to $15.
 - That a seed replays, and the odds of each offer, trip and arrival.
 - How the rivals plan, and what their two styles do. In 1,000 drawn positions, a rival who sets out
   for a guest keeps going. Three recorded shifts catch most other changes there.
+- Which guest a name stands for, which refusal a promise gets, and where a promise steers `o` and
+  Enter.
+- That a shift with no promise is the same as before there were promises, in 11 recorded shifts.
 - Which command a line stands for, and the rest of what's printed: the shafts, the news, the prompt,
   and the report's table, waiting times and ties.
 

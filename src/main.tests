@@ -111,6 +111,16 @@ test "seed 1 leads to the position in README.md" with scenarios {
   })
 }
 
+test "seed 1 leads to the promise in README.md" with scenarios {
+  with_game(() => {
+    output = transcript("u\no\n\np Jo\n\n\n\n\n\n\n")
+    expect output.contains("\nYou promise to fetch Jo.\n")
+    expect output.contains("\n4 |          | [^ 58..] |          | Jo ^5 $15*\n")
+    expect output.contains("\nYou picked up Jo.\nPromise to Jo kept, for $4.\n")
+    expect output.contains("\nYou delivered Jo (+$14).\n")
+  })
+}
+
 test "the news names a car that was coming, and none that drove away or had no time"
     with scenarios {
   (seed, moves, line) = each(

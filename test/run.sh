@@ -18,3 +18,8 @@ done
 { head -c 20000000 /dev/zero | tr '\0' x; printf '\n\377\376\nu\r\n'; } | "$PROGRAM" --seed 1 > odd
 test "$(grep -c "^That isn't a command" odd)" = 2
 has odd '^Turn 2 of 60'
+
+# A huge name is only a wrong one, and the promise after it is made and kept.
+{ printf 'p '; head -c 20000000 /dev/zero | tr '\0' x; printf '\np IDA\r\n\n\n'; } | "$PROGRAM" --seed 1 > named
+has named '^Nobody of that name is waiting'
+has named '^Promise to Ida kept, for $2'
