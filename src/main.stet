@@ -39,8 +39,13 @@ fn play(seed: Int) {
   // The report comes before the bell only if all 36 guests have arrived.
   claim before report.write(atrium) { atrium.turn > 60 or atrium.fares.size == 36 }
 
-  // Every promise has ended by then.
+  // Every promise has ended by then. One that stood as you quit was broken on that very turn.
   claim before report.write(atrium) { atrium.promise is none }
+  claim before report.write(atrium) {
+    every take_turn(left) returned outcome {
+      if outcome is :quit { atrium.has_given_up(left.atrium) }
+    }
+  }
 
   // Your car winds down only after the bell or after you quit, and nobody boards it once you have.
   claim before Shift.carry_on(position) { position.atrium.turn > 60 or take_turn returned :quit }

@@ -32,6 +32,7 @@ pub spec fn Shift.guest_count(self) -> Int { @roster.size }
 pub fn Shift.new(guests: [Guest]) -> Shift {
   claim is_permutation(result.roster, guests)
   claim result.atrium.turn == 1
+  claim result.atrium.promise is none and result.atrium.fees_charged() == 0
 
   roster = guests.sorted_by(guest => guest.arrives)
   var atrium = Atrium.new(starting_floors)
