@@ -1,7 +1,7 @@
 # Notes
 
 ## Open questions
-- Should the rivals count a standing promise's fees when they work out who'd have first pick? They're to choose as if the promise didn't exist, so for now they don't, and count only the fees of promises that have ended. The real first pick counts every fee, so a rival can expect to win a tie and lose it. The ticket's eight cases come out the same either way.
+- What should a trip do when a rider is in its way? The ticket sends your car to the floor that you type, with the doors shut, and doesn't mention riders. Rule 2 forbids passing a rider's floor or reversing on them, and it comes first. So for now a trip that would pass a rider's floor goes that far and ends there, and one that can't start is refused. The other choice is to refuse both before the car moves. None of the ticket's eight cases has a rider in the way.
 
 ## Rules that must always hold
 1. Every guest is yet to arrive, waiting, riding one car or delivered, and goes through those in that order. Nobody is lost or turns up twice.
@@ -18,10 +18,12 @@
 12. While my promise stands, its guest boards no other car. Every promise ends just once, kept or broken, and I pay exactly its fees.
 13. No rival's move depends on a promise that I made on that same turn.
 14. With no promise, a seed and its moves give the same shift as they did before there were promises.
+15. Each turn of a trip is a whole turn: the rivals move, guests arrive, tips drop and fees run, as on any other.
+16. With no floor number, a seed and its moves give the same shift as they did before there were trips. Only the help differs.
 
 ## Other rules
 - A shift has 36 guests. Four are there at the start, and the rest arrive on turns 2 to 57.
-- Half of all trips start or end on floor 1. One guest in six offers $11 to $15, and the others $2 to $7, however long the trip.
+- Half of all guests start or end on floor 1. One guest in six offers $11 to $15, and the others $2 to $7, however far they're going.
 - You start on floor 4, Otis on 1 and Vera on 8.
 - The bell ends boarding, even if guests are left waiting, as somebody is in most shifts.
 - An operator can't turn a guest away. Until the bell, open doors take everyone who's going the car's way, as far as there's room. The only exceptions are your car after you quit, and a rival's car with a guest whom you've promised.
@@ -31,8 +33,12 @@
 - The prompt offers "let off only" when your car has riders, they all get off here, and the guests who are waiting here all go the same way. That includes floors 1 and 8. The rivals never use that move.
 - Waiting, or opening for nobody, is always allowed and uses the turn. Help, promises and unknown commands don't.
 - Commands may be spelled out (`up`, `open down`), in any case.
+- A floor is a single digit, with any spaces or tabs around it. So `0`, `9`, `07`, `12`, `+5` and `1 2` aren't commands.
+- A trip that a rider stops prints the refusal that `u` or `d` would get there, and then the prompt. The refusal uses no turn. If the bell rings as the car reaches that rider's floor, neither is printed.
+- Your own floor gets `You're already on floor 4.`, even if a rider wants to get off there.
 - `p` or `promise` needs a space before the name, and all the rest of the line is the name. So `pjo` and `promise` aren't commands, and `p Jo Max` names nobody.
 - While a promise stands, another is refused with `You've already promised Jo.`, whatever the name. Otherwise a name that's unknown, yet to arrive, riding or delivered gets `Nobody of that name is waiting.`
+- When the rivals predict first pick, they count only the fees of promises that have ended. The real first pick counts every fee, so a rival can expect to win a tie and lose it.
 - A promise stands all through the turn on which you quit, so that turn costs $1 and no rival can take the guest on it. The news of its breaking isn't printed, and its cost shows in the report.
 - The news of a promise's end comes after your other news and before Otis's, and gives all that it cost.
 - From the turn on which you quit, or the input ends, your car delivers its riders and takes on nobody, even guests who are going its way. They stay in their queue. Once it's empty, it stays where it is. Those turns aren't printed. The report follows, and the exit code is 0.
