@@ -5,7 +5,7 @@ import ./guests { Direction }
 pub type Command = play(Action) | promise(name: Text) | help | quit
 
 pub const help = """
-  Earn more in tips than Otis and Vera. All three cars act at once, each turn.
+  Beat Otis and Vera on tips less fees. All three cars act at once, each turn.
     u, d     go up or down a floor
     o        open: riders get off, then all who are going your way get on
     ou, od   open for the guests going up, or down

@@ -175,6 +175,11 @@ test "a promise and its refusals are each answered with the prompt again, on the
   })
 }
 
+test "the help opens with what decides the winner" {
+  expect commands.help.lines()[0]
+    == "Beat Otis and Vera on tips less fees. All three cars act at once, each turn."
+}
+
 test "the help explains promises, after waiting" {
   expect commands.help.contains(
     [
