@@ -1,12 +1,13 @@
 // What the player can type, and what they're told about it.
 import ./atrium { Action, Atrium, PromiseRefusal, Refusal }
-import ./guests { Direction }
+import ./guests { Direction, Floor }
 
-pub type Command = play(Action) | promise(name: Text) | help | quit
+pub type Command = play(Action) | trip(Floor) | promise(name: Text) | help | quit
 
 pub const help = """
   Beat Otis and Vera on tips less fees. All three cars act at once, each turn.
     u, d     go up or down a floor
+    1 to 8   go to that floor, a floor a turn, with the doors shut
     o        open: riders get off, then all who are going your way get on
     ou, od   open for the guests going up, or down
     w        wait
@@ -28,6 +29,9 @@ pub fn parse(line: [u8], atrium: Atrium) -> Command? {
   text = (try line.utf8()).lower_ascii()
   words = text.words().list()
   if words is ["p" | "promise", _, ..] { return :promise(words[1..].join(" ")) }
+  if words is [word] and word.size == 1 and word.to_int() is some(number) {
+    return :trip(try Floor.of(number))
+  }
 
   match words.join("") {
     "u" | "up" => :play(:move(:up))

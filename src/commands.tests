@@ -12,8 +12,19 @@ test "a command can be short or long, in any case" {
   expect parse(each("w", "wait"), atrium) == :play(:wait)
   expect parse(each("h", "help", "?"), atrium) == :help
   expect parse(each("q", "quit"), atrium) == :quit
-  expect parse(each("uu", "5", "open sesame"), atrium) is none
+  expect parse(each("uu", "9", "open sesame"), atrium) is none
   expect parse([0xff], atrium) is none
+}
+
+test "a floor is one digit from 1 to 8, with any spaces around it" {
+  atrium = scene([4, 1, 8], [])
+  floor: Floor = each(1..=8)
+  expect parse(each("{floor}", " {floor} ", "\t{floor}"), atrium) == :trip(floor)
+}
+
+test "no other number is a command" {
+  line = each("0", "9", "07", "12", "+5", "-1", "5.", "1 2", "0 7", "u5", "5 u", "５")
+  expect parse(line, scene([4, 1, 8], [])) is none
 }
 
 test "a promise needs a name, which is all the rest of the line" {

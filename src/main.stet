@@ -3,7 +3,7 @@ import cli
 import io
 import ./atrium { Atrium, riders_pay_up }
 import ./commands
-import ./guests
+import ./guests { Floor }
 import ./news
 import ./report
 import ./shafts
@@ -57,6 +57,7 @@ fn play(seed: Int) {
 
   Console.print("Glass Elevator Rivals, seed {seed}\n{commands.help}")
   var shift = Shift.new(guests.stream(seed)), input = io.stdin()
+  var trip: Floor? = none           // This is where your car is going, and the rivals never see it.
   show(shift.atrium, shift.atrium)  // No turn has been played, so the only news is who is waiting.
   while not shift.is_over() {
     invariant shift.atrium.turn + shift.turns_left() <= 61 + 11
@@ -66,10 +67,19 @@ fn play(seed: Int) {
     before = copy shift.atrium
     if not shift.atrium.is_boarding() {
       shift.carry_on()
+    } else if trip is some(destination) {
+      if not travel(edit shift, destination) {
+        trip = none
+        continue
+      }
     } else {
       match take_turn(edit shift, edit input) {
         :played => {}
         :promised => continue
+        :set_out(destination) => {
+          trip = destination
+          continue
+        }
         :quit => {
           Console.print("You clock off. Your car finishes its stops, and the rivals work on.")
           finish(edit shift)
@@ -115,10 +125,23 @@ fn finish(edit shift: Shift) {
   proof riders_pay_up((old shift).atrium, shift.atrium, :you)
 }
 
-type Outcome = played | promised | quit
+// Plays the next turn of a trip. Returns false, with no turn played, if the car has arrived or a
+// rider won't let it go on.
+fn travel(edit shift: Shift, destination: Floor) -> Bool {
+  here = shift.atrium.floor(:you)
+  if here == destination { return false }
+  shift.play(:move(if destination > here { :up } else { :down })) catch refusal {
+    Console.print(commands.explain(refusal))
+    return false
+  }
 
-// Asks until the player makes a legal move or a promise, or quits. The end of the input counts as
-// quitting. A promise leaves the turn still to be played.
+  true
+}
+
+type Outcome = played | promised | set_out(Floor) | quit
+
+// Asks until the player makes a legal move or a promise, picks another floor, or quits. The end of
+// the input counts as quitting. A promise or a floor leaves the turn still to be played.
 fn take_turn(edit shift: Shift, edit input: io.Reader) -> Outcome {
   proved require shift.atrium.turn <= 60
   claim shift.guest_count() == (old shift).guest_count()
@@ -151,6 +174,10 @@ fn take_turn(edit shift: Shift, edit input: io.Reader) -> Outcome {
       none => Console.print("That isn't a command. Type h for help.")
       some(:help) => Console.print(commands.help)
       some(:quit) => return :quit
+      some(:trip(floor)) => {
+        if floor != shift.atrium.floor(:you) { return :set_out(floor) }
+        Console.print("You're already on floor {floor}.")
+      }
       some(:promise(name)) => {
         guest = shift.make_promise(name) catch refusal {
           Console.print(commands.explain_promise(refusal))
