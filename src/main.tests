@@ -1,4 +1,5 @@
 // These tests run the real main on a simulated machine.
+import random
 import server/scenarios { becomes_true, run_command, start_command }
 import ./atrium { Action }
 import ./rivals
@@ -602,5 +603,203 @@ test "promises are kept, broken by quitting and broken by the bell, as the owner
     output = run_command("--seed {seed}", input: moves).stdout.replace(commands.help, "")
     expect output.lines().filter(line => line.contains("romise") or line.has('*')) == told.lines()
     expect output.ends_with("\n{results}\n")
+  })
+}
+
+// Returns the floor that your car is on in each picture, with a question mark for each prompt.
+fn floors_and_prompts(output: Str) -> Text {
+  var seen = ""
+  for line in output.lines() {
+    if line.starts_with("Your move") { seen.add("?") }
+    (floor, some(cars)) = line.cut_text(" | ") else continue
+    if cars.starts_with("[") { seen.add(floor) }
+  }
+
+  seen
+}
+
+// Each shift has its floors and prompts, and then its results. The last three end on a trip: two at
+// the bell, and one as the last guest is delivered.
+const shifts_with_trips: List<(Int, Text, Text, Text)> = [
+  (
+    1,
+    "8\n1\n2\nq\n",
+    "4?5678?7654321?2?",
+    """
+      Vera       $82    $0    $82      17           5.1            13
+      Otis       $78    $0    $78      18           8.1            25
+      You         $0    $0     $0       0             -             -
+      Left waiting: Pia (waited 4).
+      Vera wins.
+      """,
+  ),
+  (
+    1,
+    "4\n0\n9\n07\n12\nh\n 5 \n5\nq\n",
+    "4???????5??",
+    """
+      Vera       $91    $0    $91      19           6.0            16
+      Otis       $72    $0    $72      16           6.1            19
+      You         $0    $0     $0       0             -             -
+      Left waiting: Pia (waited 4).
+      Vera wins.
+      """,
+  ),
+  (
+    2,
+    "6\nod\n4\n\n1\n\nq\n",
+    "4?56?6?54?4?321?1?",
+    """
+      Otis       $78    $0    $78      18           2.9             9
+      Vera       $74    $0    $74      14           5.3            18
+      You        $13    $0    $13       2           2.0             2
+      Left waiting: Tia (waited 9), Pia (waited 5).
+      Otis wins.
+      """,
+  ),
+  (
+    5,
+    "p Liv\n6\n\n3\no\n2\n\nq\n",
+    "4??56?6?543?3?2?2?",
+    """
+      Vera       $79    $0    $79      15           5.7            28
+      Otis       $67    $0    $67      15           3.8            11
+      You        $18    $3    $15       3           3.7             6
+      Left waiting: Dev (waited 9), Eli (waited 8), Ida (waited 4).
+      Vera wins.
+      """,
+  ),
+  (
+    5,
+    "p Liv\n8\n",
+    "4??5678?",
+    """
+      Otis       $85    $0    $85      19           5.0            14
+      Vera       $80    $0    $80      16           5.3            22
+      You         $0   $19   -$19       0             -             -
+      Left waiting: Ivo (waited 7).
+      Otis wins.
+      """,
+  ),
+  (
+    38,
+    "od\nd\nou\nu\nou\n\n\nd\nod\n\n\n\nu\nu\nu\nu\nu\nu\nu\nod\nod\nd\nod\nd\nd\n"
+      + "d\nod\n\nod\nd\nd\nou\nou\nu\nou\nd\nou\nu\nu\nu\nu\nou\nu\nou\nou\nu\nod\nod\n"
+      + "d\n\n\n\nd\nd\nd\nou\nu\np Max\n8\n",
+    "4?4?3?3?4?4?4?4?3?3?2?1?1?2?3?4?5?6?7?8?8?8?7?7?6?5?4?4?3?3?2?1?1?1?2?2?1?1?2"
+      + "?3?4?5?5?6?6?6?7?7?7?6?5?4?4?3?2?1?1?2??345555555",
+    """
+      You        $83    $4    $79      14           1.1             7
+      Otis       $70    $0    $70      12           2.7             6
+      Vera       $53    $0    $53       8           4.4            12
+      Left waiting: Max (waited 18), Ivo (waited 11).
+      You win!
+      """,
+  ),
+  (
+    6,
+    "u\nu\nod\nd\nd\nd\nd\nod\nd\nou\nou\nu\nu\nou\nd\nd\nou\nu\nou\nu\nu\nu\nou\n"
+      + "u\nu\nou\nu\nou\nd\nd\nd\nd\nod\n\n\n\nou\nou\n\n\n\nu\nu\nu\nou\nu\nou\nd\nd\n"
+      + "d\nou\nu\nou\nu\nu\nod\nd\n2\n",
+    "4?5?6?6?5?4?3?2?2?1?1?1?2?3?3?2?1?1?2?2?3?4?5?5?6?7?7?8?8?7?6?5?4?4?3?2?1?1?1"
+      + "?2?3?4?5?6?7?7?8?8?7?6?5?5?6?6?7?8?8?7?654322222",
+    """
+      You        $75    $0    $75      13           2.7            12
+      Vera       $51    $0    $51      10           2.9             7
+      Otis       $39    $0    $39      12           3.9             9
+      Left waiting: Mei (waited 4).
+      You win!
+      """,
+  ),
+  (
+    68,
+    "u\nu\nod\nd\nou\nu\nu\nu\nod\nd\nd\nd\nd\n\nod\nd\nd\nou\nu\nu\nd\nd\nou\nu\n"
+      + "u\nu\nu\nu\nou\nd\nod\nd\nd\nd\nd\nou\nu\nu\nu\nod\nd\nd\nou\nd\nou\nu\nou\nou\n"
+      + "u\nou\nu\nu\nou\n\n\nd\n1\n",
+    "4?5?6?6?5?5?6?7?8?8?7?6?5?4?3?3?2?1?1?2?3?2?1?1?2?3?4?5?6?6?5?5?4?3?2?1?1?2?3"
+      + "?4?4?3?2?2?1?1?2?2?2?3?3?4?5?5?6?6?5?43",
+    """
+      Otis       $87    $0    $87      16           2.6             9
+      Vera       $58    $0    $58      10           2.4             5
+      You        $44    $0    $44      10           2.2             6
+      Every guest was delivered.
+      Otis wins.
+      """,
+  ),
+]
+
+test "trips go where they're sent, until they arrive or the shift ends, as the owner recorded"
+    with scenarios {
+  (seed, moves, seen, results) = each(shifts_with_trips)
+  with_game(() => {
+    output = run_command("--seed {seed}", input: moves).stdout
+    expect floors_and_prompts(output) == seen
+    expect output.ends_with("\n{results}\n")
+  })
+}
+
+// The same shift, typed with floors and with each trip spelled out as u or d.
+type TwoWays {
+  with_floors: Text = "",
+  spelled_out: Text = "",
+  prompts: Int = 0,
+  cut_short: Int = 0,
+}
+
+// Plays at random, and judges for itself where a rider stops a trip.
+fn random_trips(seed: Int) -> TwoWays {
+  var shift = Shift.new(guests.stream(seed)), rng = random.new(seed), input = TwoWays {}
+  while shift.atrium.turn <= 60 and not shift.is_over() {
+    input.prompts += 1
+    if rng.below(3) > 0 {
+      name = shift.atrium.fares[rng.below(shift.atrium.fares.size)].guest.name
+      line = ["p {name}", "", "o"][rng.below(3)]
+      match commands.parse(line, shift.atrium) {
+        some(:play(action)) => shift.play(action)
+        else => _ = shift.make_promise(name) catch _ {}
+      }
+
+      input.with_floors.add("{line}\n")
+      input.spelled_out.add("{line}\n")
+      continue
+    }
+
+    // An empty car goes for the newest guest, so that plenty of trips have riders.
+    newest = shift.atrium.fares.last_where(fare => fare.status is :waiting)
+    wanted = if shift.atrium.load(:you) == 0 { newest?.guest.from } else { none }
+    floor = wanted else rng.between(1, 8)
+    input.with_floors.add("{floor}\n")
+    start = shift.atrium.turn
+    while shift.atrium.floor(:you) != floor and shift.atrium.turn <= 60 and not shift.is_over() {
+      here = shift.atrium.floor(:you)
+      action = Action.move(if floor > here { :up } else { :down })
+      input.spelled_out.add("{typed(action)}\n")
+      stops = shift.atrium.fares.filter(fare => fare.rides(:you)).map(fare => fare.guest.to)
+      if stops.any(stop => (stop - here) * (floor - here) <= 0) {
+        if shift.atrium.turn > start { input.cut_short += 1 }
+        break
+      }
+
+      shift.play(action)
+    }
+  }
+
+  input
+}
+
+test "in random play, each turn of a trip is the turn that u or d would have played"
+    with scenarios {
+  with_game(() => {
+    var cut_short = 0
+    for seed in 0..8 {
+      input = random_trips(seed)
+      output = run_command("--seed {seed}", input: input.with_floors).stdout
+      expect without_prompts(output).lines().filter(line => not line.contains("already on floor"))
+        == without_prompts(run_command("--seed {seed}", input: input.spelled_out).stdout).lines()
+      expect output.count("\nYour move") == input.prompts
+      cut_short += input.cut_short
+    }
+
+    expect cut_short >= 5
   })
 }
