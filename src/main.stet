@@ -55,14 +55,34 @@ fn play(seed: Int) {
     }
   }
 
+  // A trip goes only to the floor that was last typed, and only until the bell. You aren't asked
+  // for a move while it can go on, and it doesn't start again once you have been.
+  claim before travel(position, destination) {
+    position.atrium.turn <= 60 and last take_turn returned :set_out(typed) and typed == destination
+  }
+
+  claim before take_turn(position) {
+    if last take_turn returned :set_out(destination) {
+      not can_travel(position.atrium, destination)
+    }
+  }
+
   Console.print("Glass Elevator Rivals, seed {seed}\n{commands.help}")
   var shift = Shift.new(guests.stream(seed)), input = io.stdin()
-  var trip: Floor? = none           // This is where your car is going, and the rivals never see it.
   show(shift.atrium, shift.atrium)  // No turn has been played, so the only news is who is waiting.
+
+  var trip: Floor? = none  // This is where your car is going. The rivals never see it.
   while not shift.is_over() {
     invariant shift.atrium.turn + shift.turns_left() <= 61 + 11
     invariant show.calls.size == shift.atrium.turn
     invariant shift.guest_count() == 36  // This is why an early end means that all 36 arrived.
+    invariant if trip is some(destination) {
+      last take_turn returned :set_out(typed) and typed == destination
+    }
+
+    invariant if last take_turn returned :set_out(destination) {
+      trip == destination or shift.atrium.turn > 60 or not can_travel(shift.atrium, destination)
+    }
 
     before = copy shift.atrium
     if not shift.atrium.is_boarding() {
@@ -128,6 +148,34 @@ fn finish(edit shift: Shift) {
 // Plays the next turn of a trip. Returns false, with no turn played, if the car has arrived or a
 // rider won't let it go on.
 fn travel(edit shift: Shift, destination: Floor) -> Bool {
+  spec start = (old shift).atrium
+  claim shift.guest_count() == (old shift).guest_count()
+  claim result == can_travel(start, destination)
+  claim if not result { identical(shift, old shift) }
+
+  // It's one whole turn, played as if you had typed u or d, and it brings you a floor closer.
+  claim Shift.play.calls.size <= 1 and if result { Shift.play returned _ }
+  claim before Shift.play(position, action) {
+    identical(position, old shift) and action is :move(_)
+  }
+
+  claim if result {
+    shift.atrium.turn == start.turn + 1
+      and shift.atrium.charges_for_turn(start)
+      and (destination - shift.atrium.floor(:you)).abs()
+        == (destination - start.floor(:you)).abs() - 1
+  }
+
+  // Nobody gets on or off, and no rider is carried away from their floor.
+  claim shift.atrium.has_same_guests(start, :you)
+  claim every i, was in start.fares {
+    if was.rides(:you) {
+      shift.atrium.fares[i] == was
+        and (was.guest.to - shift.atrium.floor(:you)).abs()
+          <= (was.guest.to - start.floor(:you)).abs()
+    }
+  }
+
   here = shift.atrium.floor(:you)
   if here == destination { return false }
   shift.play(:move(if destination > here { :up } else { :down })) catch refusal {
@@ -136,6 +184,16 @@ fn travel(edit shift: Shift, destination: Floor) -> Bool {
   }
 
   true
+}
+
+// Says whether your car has yet to reach this floor, and every rider needs to go farther that way.
+spec fn can_travel(atrium: Atrium, destination: Floor) -> Bool {
+  here = atrium.floor(:you)
+  destination != here and every fare in atrium.fares {
+    if fare.rides(:you) {
+      if destination > here { fare.guest.to > here } else { fare.guest.to < here }
+    }
+  }
 }
 
 type Outcome = played | promised | set_out(Floor) | quit
@@ -165,6 +223,11 @@ fn take_turn(edit shift: Shift, edit input: io.Reader) -> Outcome {
   // Likewise, the only name that's ever promised is the one that was just typed.
   claim before Shift.make_promise(_, name) {
     last commands.parse returned some(:promise(typed)) and typed == name
+  }
+
+  // And the only floor that you ever set out for is the one that was just typed.
+  claim if succeeds and result is :set_out(floor) {
+    last commands.parse returned some(:trip(typed)) and typed == floor
   }
 
   loop {
