@@ -80,6 +80,7 @@ fn play(seed: Int) {
       last take_turn returned :set_out(typed) and typed == destination
     }
 
+    // A trip is dropped only when it can't go on, which is why no prompt interrupts one.
     invariant if last take_turn returned :set_out(destination) {
       trip == destination or shift.atrium.turn > 60 or not can_travel(shift.atrium, destination)
     }
