@@ -1,7 +1,7 @@
 # Glass Elevator Rivals
 
 A passenger-snatching game for the terminal. You run one of three glass elevators in an eight-floor
-hotel, and have 60 turns to outscore the computer's two operators in tips. They can see your
+hotel, and have 60 turns to beat the computer's two operators on tips less fees. They can see your
 riders, so they know where you have to go next. Otis plans steady sweeps. Vera is choosier, and
 will pass up a better tip to take a guest from under your nose.
 
@@ -31,6 +31,7 @@ $15, but you have a rider to let off first.
 | Type | To |
 |-|-|
 | `u`, `d` | go up or down a floor |
+| `1` to `8` | go to that floor, a floor a turn, with the doors shut |
 | `o` | open: riders get off, and then everyone who's going your way gets on, up to four |
 | `ou`, `od` | open for the guests going up, or down |
 | `w` | wait |
@@ -49,6 +50,26 @@ going down, the prompt offers `ou let off only`, and if they're all going up, `o
 The rivals never do this.
 
 If you quit, or the input ends, your car delivers its riders and takes on nobody else.
+
+## Trips
+A line with just one digit, `1` to `8`, sends your car to that floor, a floor a turn, with the doors
+shut. Each turn is played and printed as if you had typed `u` or `d`, but there's no prompt on the
+way. The car doesn't open when it arrives: you're asked for your next move. Your own floor uses no
+turn.
+
+With seed 2, type `6`, `od` and `4`. That's five turns, in which you fetch Nia and Eli, and bring
+Eli to floor 4, ready for you to open.
+
+- **It goes on** even if a new guest appears, a rival takes the one you were after, or you pass
+  somebody you've promised. Tips drop and fees run as ever. The rivals aren't told where you're
+  going, and the end of the input counts only at the next prompt.
+- **Riders come first.** A trip can't reverse on a rider or pass their floor. If it can't start, it's
+  refused and uses no turn. If it comes to a rider's floor on the way, it ends there, and doesn't
+  start again by itself. So typing `1` in place of `4` above also takes you to floor 4, and says:
+
+      A rider wants this floor, so you have to open first.
+
+- **The bell ends it,** as does the last guest's delivery, and the shift finishes as usual.
 
 ## Promises
 `p NAME`, or `promise NAME`, reserves a waiting guest, at a price. It uses no turn. You can have one
@@ -103,6 +124,10 @@ For any list of guests and any moves:
   last turn's offer if it's broken. Nobody pays any other fee, and a score is tips less fees.
 - No rival's move depends on a promise that you made on that turn. On its later turns, they choose
   from the position without that guest, that promise or its fees.
+- Each turn of a trip is a whole turn, under all of these rules. It takes your car one floor closer
+  to the floor that you chose, and nobody gets on or off it.
+- You aren't asked for a move until a trip has arrived, or has a rider who'd be carried away from
+  their floor if it went on. It doesn't start again after that, or go on after the bell.
 - Rivals make only legal moves. You always have one, and only illegal ones are refused. A refusal,
   help or a mistyped command changes nothing.
 - The move behind "let off only" is legal, and leaves your car empty.
@@ -125,15 +150,18 @@ offers $2 to $7 or $11 to $15.
 
 ## What's only tested
 - That the 36 guests are the seed's, and that the cars start on the right floors.
-- That you're asked for a move on every turn until the bell, and that `q` and the end of the input
-  both count as quitting.
+- That you're asked for a move on every turn until the bell, except during a trip, and that `q` and
+  the end of the input both count as quitting.
 - That the prompt's moves are all legal, and that it prints the right keys for "let off only".
-- That a seed replays, and the odds of each offer, trip and arrival.
+- That a seed replays, and the odds of each guest's offer, floors and arrival.
 - How the rivals plan, and what their two styles do. In 1,000 drawn positions, a rival who sets out
   for a guest keeps going. Three recorded shifts catch most other changes there.
 - Which guest a name stands for, which refusal a promise gets, and where a promise steers `o` and
   Enter.
-- That a shift with no promise is the same as before there were promises, in 11 recorded shifts.
+- That a shift with no promise is the same as before there were promises, in 11 recorded shifts, and
+  that one with no trip is the same as before there were trips, in those and eight more.
+- Which floor a line stands for, and that a trip prints just what its `u`s or `d`s would, without
+  their prompts.
 - Which command a line stands for, and the rest of what's printed: the shafts, the news, the prompt,
   and the report's table, waiting times and ties.
 

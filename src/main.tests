@@ -122,6 +122,16 @@ test "seed 1 leads to the promise in README.md" with scenarios {
   })
 }
 
+test "seed 2 leads to the trips in README.md" with scenarios {
+  (floor, refusal) = each((4, ""), (1, "A rider wants this floor, so you have to open first.\n"))
+  with_game(() => {
+    output = run_command("--seed 2", input: "6\nod\n{floor}\n").stdout
+    expect output.contains("\nYou snatched Nia, Eli from Vera!\n")
+    expect floors_and_prompts(output) == "4?56?6?54?"
+    expect output.contains("|\n{refusal}Your move (o open, w wait):\nYou clock off.")
+  })
+}
+
 test "the news names a car that was coming, and none that drove away or had no time"
     with scenarios {
   (seed, moves, line) = each(

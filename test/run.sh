@@ -23,3 +23,9 @@ has odd '^Turn 2 of 60'
 { printf 'p '; head -c 20000000 /dev/zero | tr '\0' x; printf '\np IDA\r\n\n\n'; } | "$PROGRAM" --seed 1 > named
 has named '^Nobody of that name is waiting'
 has named '^Promise to Ida kept, for $2'
+
+# A huge number is only a wrong command, and a floor is a floor however much space is around it.
+huge() { head -c 20000000 /dev/zero | tr '\0' "$1"; }
+{ huge 8; echo; huge ' '; printf '8 \r\n'; } | "$PROGRAM" --seed 1 > trip
+test "$(grep -c "^That isn't a command" trip)" = 1
+has trip '^Turn 5 of 60'
