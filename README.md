@@ -63,9 +63,10 @@ Eli to floor 4, ready for you to open.
 - **It goes on** even if a new guest appears, a rival takes the one you were after, or you pass
   somebody you've promised. Tips drop and fees run as ever. The rivals aren't told where you're
   going, and the end of the input counts only at the next prompt.
-- **Riders come first.** A trip can't reverse on a rider or pass their floor. If it can't start, it's
-  refused and uses no turn. If it comes to a rider's floor on the way, it ends there, and doesn't
-  start again by itself. So typing `1` in place of `4` above also takes you to floor 4, and says:
+- **Riders come first.** A trip can't reverse on a rider or pass their floor. If it can't start,
+  it's refused and uses no turn. If it comes to a rider's floor on the way, it ends there, and
+  doesn't start again by itself. So typing `1` in place of `4` above also takes you to floor 4, and
+  says:
 
       A rider wants this floor, so you have to open first.
 
