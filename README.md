@@ -123,36 +123,40 @@ For any list of guests and any moves:
 - Every promise ends just once, before the report. It's kept if the guest boards, and otherwise
   broken as turn 60 ends, or the turn on which you quit. You pay $1 for each of its turns, and that
   last turn's offer if it's broken. Nobody pays any other fee, and a score is tips less fees.
-- No rival's move depends on a promise that you made on that turn. On its later turns, they choose
-  from the position without that guest, that promise or its fees.
+- No rival's move depends on a promise that you made on that turn. After that, while it stands, they
+  plan as if the guest, the promise and its fees weren't there.
 - Each turn of a trip is a whole turn, under all of these rules. It takes your car one floor closer
   to the floor that you chose, and nobody gets on or off it.
-- You aren't asked for a move until a trip has arrived, or has a rider who'd be carried away from
-  their floor if it went on. It doesn't start again after that, or go on after the bell.
-- Rivals make only legal moves. You always have one, and only illegal ones are refused. A refusal,
-  help or a mistyped command changes nothing.
-- The move behind "let off only" is legal, and leaves your car empty.
+- Once a trip starts, you aren't asked for a move until it arrives, or until going on would carry a
+  rider away from their floor. It doesn't start again after that, or go on after the bell.
+- Rivals make only legal moves. You always have one, and the rules refuse only illegal ones. A
+  refusal, help or a mistyped command uses no turn, and leaves the position as it was.
+- "Let off only" is a legal move, and leaves your car empty.
 - An operator's tips are exactly what the guests they delivered were offering as they boarded. No
   tip is paid twice or taken back. The report names a sole winner just when one operator has the
   highest score, and names that one.
 - Until the bell, a shift is over just when every guest has been delivered, and after it just when
   every car is empty.
-- The rivals' planning always ends, and playing a turn can't crash. No more than 11 turns are played
-  after the bell. The report never comes with a rider aboard, or before the bell unless all 36 guests
-  have been delivered.
+- No more than 11 turns are played after the bell. The report never comes with a rider aboard, or
+  before the bell unless all 36 guests have been delivered.
+- The rivals' planning always ends. Playing a turn can't crash, apart from the two checks under
+  "What's checked at run time".
 
 For any seed, there are 36 guests. Four are there on turn 1, the rest arrive by turn 57, and each
 offers $2 to $7 or $11 to $15.
 
 ### Where the proofs stop
 - They're about the state of the game. Of all that's printed, they cover only the winner's line.
+- They show that the prompt makes no move, promise or trip but the one that you typed. They don't
+  show that it acts on every one that you type, or that it quits only when you mean to.
 - They show that the rivals' moves are legal and blind to yours, and not that they're good ones.
 - They don't say how long a turn takes, or that your input ever comes.
 
 ## What's only tested
 - That the 36 guests are the seed's, and that the cars start on the right floors.
-- That you're asked for a move on every turn until the bell, except during a trip, and that `q` and
-  the end of the input both count as quitting.
+- That you're asked for a move on every turn until the bell, except during a trip, and that the
+  legal move, promise or trip that you type is then made.
+- That `q` and the end of the input count as quitting, and that a mistake or help doesn't.
 - That the prompt's moves are all legal, and that it prints the right keys for "let off only".
 - That a seed replays, and the odds of each guest's offer, floors and arrival.
 - How the rivals plan, and what their two styles do. In 1,000 drawn positions, a rival who sets out
