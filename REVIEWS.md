@@ -38,3 +38,33 @@ README.md said that only illegal moves are refused, and that a mistyped command 
 claims don't show that of the prompt. In a scratch copy, all 167 were still proved with a prompt that
 quit on a mistyped command, ignored `w`, ignored a promise to a two-letter name, and refused every
 trip downward. The program does none of those things. README.md now lists that part as only tested.
+
+## 2027-01-07, of 59ed2f7 (a second look)
+**No bug found.** The code is the same as in the review above, so this one looked where that didn't.
+
+### What was tried
+- The turns after quitting, which aren't printed. A scratch build printed them, and gave the same
+  report as the real program in 10,000 shifts. In the 9,100 that ended by quitting (4,400 with riders
+  aboard, 4,700 broken promises), the report was worked out again from the news, and it matched.
+- Rules 14 and 16 of NOTES.md, against builds from before promises (86d874e) and before trips
+  (cbafe06), in 10,000 random shifts each. Only the help and the report's new columns differed.
+- The rivals' own moves, in 20,000 shifts with your car parked on each floor in turn. None lost a
+  turn with a rider aboard, unless the other rival made a stop on that turn, as in a lost race. After
+  2,700 turns on which only one empty rival moved and nobody arrived, that rival never turned back.
+- The guests of 4,000 seeds, including negative and huge ones. No two seeds were alike, and the odds
+  are as NOTES.md gives them. The seed printed by each of 300 random shifts replayed it.
+- A player who waits for each prompt and types a byte at a time, on a terminal, a pipe and a
+  non-blocking pipe, with a resize and a suspend at every prompt. Also 11 idle minutes at a prompt,
+  Ctrl-C, moves read through a link, and near misses such as `d 3`, `3 o`, `6.` and an arrow key.
+
+### For the owner to decide
+The four points above still stand, and that line of NOTES.md is still out of date. These are new.
+1. **Enter waits at the end of a trip, though the help says that it will "open when you're there".**
+   With seed 5, type `6` and an empty line. The turn is spent, and Vera snatches Liv, who offers $15.
+   With `o` in place of the empty line, Liv is yours. NOTES.md says that Enter waits in an empty car,
+   but the help and README.md don't. Should Enter open there, or should the help say so?
+2. **A rival can lose the shift by going after guests whom the other is sure to get.** With seed
+   20268, type `5` and then wait 59 times. On turn 60 both rivals are on floor 2, and Otis has first
+   pick. He takes the three guests who are going down. Vera takes nobody, though Ned and Gia offer $13
+   to go up, and she loses by $3. It's rare: in only 5 of the 20,000 shifts did a rival leave a
+   guest at their door on turn 60 whom they could have taken.
