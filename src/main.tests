@@ -166,6 +166,20 @@ test "a score of $100 leaves the score line in its columns" with scenarios {
   })
 }
 
+// With seed 18, Vera's 20 guests wait 107 turns in all, which is 5.35 each.
+test "an average wait of an exact half rounds up" with scenarios {
+  results = """
+    Vera       $94    $0    $94      20           5.4            12
+    Otis       $75    $0    $75      15           5.2            20
+    You         $0    $0     $0       0             -             -
+    Left waiting: Max (waited 12).
+    Vera wins.
+    """
+  with_game(() => {
+    expect run_command("--seed 18", input: "q\n").stdout.ends_with("\n{results}\n")
+  })
+}
+
 // With seed 1, Ida and Ned are waiting on turn 1, and Jo is yet to arrive.
 test "a promise and its refusals are each answered with the prompt again, on the same turn"
     with scenarios {
