@@ -17,9 +17,10 @@
 11. Every move that the prompt offers is legal, and "let off only" never takes a guest on.
 12. While my promise stands, its guest boards no other car. Every promise ends just once, kept or broken, and I pay exactly its fees.
 13. No rival's move depends on a promise that I made on that same turn.
-14. With no promise, a seed and its moves give the same shift as they did before there were promises.
+14. With no promise, a seed and its moves give the same shift as they did before there were promises. Rule 17 outranks this.
 15. Each turn of a trip is a whole turn: the rivals move, guests arrive, tips drop and fees run, as on any other.
-16. With no floor number, a seed and its moves give the same shift as they did before there were trips. Only the help differs.
+16. With no floor number, a seed and its moves give the same shift as they did before there were trips. Only the help differs. Rule 17 outranks this.
+17. An average wait is the true average, to the nearest tenth, with halves rounded up.
 
 ## Other rules
 - A shift has 36 guests. Four are there at the start, and the rest arrive on turns 2 to 57.

@@ -135,6 +135,8 @@ For any list of guests and any moves:
 - An operator's tips are exactly what the guests they delivered were offering as they boarded. No
   tip is paid twice or taken back. The report names a sole winner just when one operator has the
   highest score, and names that one.
+- An average is worked out to the nearest tenth, with halves rounded up. Adding up an operator's
+  waits for it, and printing it, are only tested.
 - Until the bell, a shift is over just when every guest has been delivered, and after it just when
   every car is empty.
 - No more than 11 turns are played after the bell. The report never comes with a rider aboard, or

@@ -30,7 +30,18 @@ fn row(atrium: Atrium, car: Car) -> List<Text> {
     "{waits.size}",
   ]
   longest = waits.max() else return earnings + ["-", "-"]
-  earnings + [(F64(waits.sum()) / F64(waits.size)).to_fixed(1), "{longest}"]
+  earnings + [average(waits.sum(), waits.size).text(), "{longest}"]
+}
+
+type Tenths = Decimal(1)
+
+// Returns the average to the nearest tenth, with halves rounded up. It doesn't divide floats, which
+// can't hold a half such as 5.35.
+fn average(total: Int, count: Int) -> Tenths {
+  require total >= 0 and count > 0
+  claim (2 * result.units - 1) * count <= 20 * total < (2 * result.units + 1) * count
+
+  Tenths.from_ratio(total, count, :half_up) else panic("no wait is longer than a shift")
 }
 
 // A guest who never boarded has waited until the bell.

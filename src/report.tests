@@ -17,6 +17,17 @@ test "the report ranks the operators, with their guests' waits and whoever was l
     """
 }
 
+// These are all the averages that up to 36 guests can have, if none waits over 59 turns.
+test "an average is written to the nearest tenth, with halves rounded up" {
+  for count in 1..=36 {
+    for total in 0..=59 * count {
+      hundredths = 100 * total / count
+      tenths = hundredths / 10 + if hundredths % 10 >= 5 { 1 } else { 0 }
+      expect average(total, count).text() == "{tenths / 10}.{tenths % 10}"
+    }
+  }
+}
+
 test "the most tips win, and equal tips tie" {
   var atrium = scene([1, 8, 4], [guest("Ada", 1, 2, offer: 5), guest("Bo", 8, 7, offer: 6)])
   drive(edit atrium, :you, [:open(:up), :move(:up), :open(:up)])
