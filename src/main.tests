@@ -762,6 +762,86 @@ test "trips go where they're sent, until they arrive or the shift ends, as the o
   })
 }
 
+// Returns the lines that tell what your car did, or what became of a move or a promise.
+fn your_news(output: Str) -> Text {
+  (turns, _) = output.replace(commands.help, "").cut_text("You clock off.")
+  turns.lines().filter(line => line.starts_with("You ") or line.starts_with("Promise ")).join("\n")
+}
+
+// Each shift has your news, and then its results.
+const shifts_with_enter: List<(Int, Text, Text, Text)> = [
+  (
+    5,
+    "6\n\nq\n",
+    """
+      You snatched Liv from Vera!
+      """,
+    """
+      Otis       $85    $0    $85      20           4.7            15
+      Vera       $69    $0    $69      15           6.5            27
+      You        $15    $0    $15       1           2.0             2
+      Every guest was delivered.
+      Otis wins.
+      """,
+  ),
+  (
+    1,
+    "5\nh\nx\n5\n\nq\n",
+    """
+      You picked up Lev.
+      """,
+    """
+      Otis      $102    $0   $102      20           5.3            18
+      Vera       $69    $0    $69      14           5.4            13
+      You         $4    $0     $4       1           1.0             1
+      Left waiting: Pia (waited 4).
+      Otis wins.
+      """,
+  ),
+  (
+    36,
+    "o\n2\n8\n\nq\n",
+    """
+      You picked up Bo.
+      You can't reverse while a rider still needs to go farther.
+      You picked up Liv.
+      """,
+    """
+      Vera      $107    $0   $107      20           5.4            14
+      Otis       $93    $0    $93      12           2.4             8
+      You        $10    $0    $10       2           1.5             3
+      Left waiting: Ivo (waited 14), Gus (waited 4).
+      Vera wins.
+      """,
+  ),
+  (
+    1,
+    "5\nw\n\n4\np Kai\n\n\n\nq\n",
+    """
+      You promise to fetch Kai.
+      You picked up Kai.
+      Promise to Kai kept, for $3.
+      """,
+    """
+      Otis       $77    $0    $77      17           7.8            24
+      Vera       $75    $0    $75      15           5.8            18
+      You         $1    $3    -$2       1           6.0             6
+      Left waiting: Gia (waited 21), Eli (waited 8), Pia (waited 4).
+      Otis wins.
+      """,
+  ),
+]
+
+test "Enter opens where a trip has just ended, and not later, as the owner recorded"
+    with scenarios {
+  (seed, moves, told, results) = each(shifts_with_enter)
+  with_game(() => {
+    output = run_command("--seed {seed}", input: moves).stdout
+    expect your_news(output) == told
+    expect output.ends_with("\n{results}\n")
+  })
+}
+
 // The same shift, typed with floors and with each trip spelled out as u or d.
 type TwoWays {
   with_floors: Text = "",
