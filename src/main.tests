@@ -842,29 +842,43 @@ test "Enter opens where a trip has just ended, and not later, as the owner recor
   })
 }
 
-// The same shift, typed with floors and with each trip spelled out as u or d.
+// The same shift, typed with floors and Enter, and with each of those spelled out as plain moves.
 type TwoWays {
   with_floors: Text = "",
   spelled_out: Text = "",
   prompts: Int = 0,
   cut_short: Int = 0,
+  opened_on_arrival: Int = 0,
 }
 
-// Plays at random, and judges for itself where a rider stops a trip.
+// Plays at random, and judges for itself where a rider stops a trip, and where Enter opens at the
+// end of one.
 fn random_trips(seed: Int) -> TwoWays {
   var shift = Shift.new(guests.stream(seed)), rng = random.new(seed), input = TwoWays {}
+  var arrived_on: Int? = none  // This is the turn that began with a trip at its floor.
   while shift.atrium.turn <= 60 and not shift.is_over() {
     input.prompts += 1
     if rng.below(3) > 0 {
       name = shift.atrium.fares[rng.below(shift.atrium.fares.size)].guest.name
-      line = ["p {name}", "", "o"][rng.below(3)]
-      match commands.parse(line, shift.atrium) {
-        some(:play(action)) => shift.play(action)
-        else => _ = shift.make_promise(name) catch _ {}
-      }
+      line = ["p {name}", "", "", "", "", "o", "u", "d", "w", "h", "x"][rng.below(11)]
+      opens = line == ""
+        and arrived_on == shift.atrium.turn
+        and shift.atrium.promise is none
+        and commands.prompt(shift.atrium).contains(" open")
+      if opens { input.opened_on_arrival += 1 }
 
       input.with_floors.add("{line}\n")
-      input.spelled_out.add("{line}\n")
+      command = commands.parse(if opens { "o" } else { line }, shift.atrium)
+      if command is some(:play(action)) {
+        input.spelled_out.add("{if line == "" { typed(action) } else { line }}\n")
+        shift.play(action) catch _ {}
+      } else {
+        input.spelled_out.add("{line}\n")
+        if command is some(:promise(_)) {
+          _ = shift.make_promise(name) catch _ {}
+        }
+      }
+
       continue
     }
 
@@ -885,25 +899,27 @@ fn random_trips(seed: Int) -> TwoWays {
       }
 
       shift.play(action)
+      if shift.atrium.floor(:you) == floor { arrived_on = shift.atrium.turn }
     }
   }
 
   input
 }
 
-test "in random play, each turn of a trip is the turn that u or d would have played"
+test "in random play, a trip plays the turns that u or d would, and Enter opens where one arrives"
     with scenarios {
   with_game(() => {
-    var cut_short = 0
-    for seed in 0..8 {
+    var cut_short = 0, opened_on_arrival = 0
+    for seed in 0..16 {
       input = random_trips(seed)
       output = run_command("--seed {seed}", input: input.with_floors).stdout
       expect without_prompts(output).lines().filter(line => not line.contains("already on floor"))
         == without_prompts(run_command("--seed {seed}", input: input.spelled_out).stdout).lines()
       expect output.count("\nYour move") == input.prompts
       cut_short += input.cut_short
+      opened_on_arrival += input.opened_on_arrival
     }
 
-    expect cut_short >= 5
+    expect cut_short >= 5 and opened_on_arrival >= 20
   })
 }
