@@ -17,10 +17,11 @@
 11. Every move that the prompt offers is legal, and "let off only" never takes a guest on.
 12. While my promise stands, its guest boards no other car. Every promise ends just once, kept or broken, and I pay exactly its fees.
 13. No rival's move depends on a promise that I made on that same turn.
-14. With no promise, a seed and its moves give the same shift as they did before there were promises. Rule 17 outranks this.
+14. With no promise, a seed and its moves give the same shift as they did before there were promises. Rules 17 and 18 outrank this.
 15. Each turn of a trip is a whole turn: the rivals move, guests arrive, tips drop and fees run, as on any other.
 16. With no floor number, a seed and its moves give the same shift as they did before there were trips. Only the help differs. Rule 17 outranks this.
 17. An average wait is the true average, to the nearest tenth, with halves rounded up.
+18. Enter always makes a legal move. When a trip has just reached the floor that I typed, no promise stands and the prompt offers to open, it does what `o` does.
 
 ## Other rules
 - A shift has 36 guests. Four are there at the start, and the rest arrive on turns 2 to 57.
@@ -30,7 +31,7 @@
 - An operator can't turn a guest away. Until the bell, open doors take everyone who's going the car's way, as far as there's room. The only exceptions are your car after you quit, and a rival's car with a guest whom you've promised.
 - First pick goes to the emptier car, then to the lower score, then to You, Otis and Vera. "The emptier car" goes by the loads that are shown at the start of the turn, before anyone gets off.
 - Guests board in the order that they arrived, except for one whom you've promised. That guest boards your car first, and the others board a rival's past them.
-- With no rider who needs to go farther, `o` opens for the direction of whoever has waited longest on that floor. So does Enter, when it lets the last rider off. In an empty car, Enter waits. A promise comes before all of these, where README.md says that it steers your car.
+- With no rider who needs to go farther, `o` opens for the direction of whoever has waited longest on that floor. So does Enter, when it lets the last rider off. In an empty car, Enter waits, unless it opens at the end of a trip. A promise comes before all of these, where README.md says that it steers your car.
 - The prompt offers "let off only" when your car has riders, they all get off here, and the guests who are waiting here all go the same way. That includes floors 1 and 8. The rivals never use that move.
 - Waiting, or opening for nobody, is always allowed and uses the turn. Help, promises and unknown commands don't.
 - Commands may be spelled out (`up`, `open down`), in any case.

@@ -60,6 +60,10 @@ turn.
 With seed 2, type `6`, `od` and `4`. That's five turns, in which you fetch Nia and Eli, and bring
 Eli to floor 4, ready for you to open.
 
+- **Enter opens when you're there,** just as `o` would, if the prompt offers to open and no promise
+  stands. That lasts until the next turn is played, so help, a mistake or a refusal in between
+  changes nothing. If you came by `u` or `d`, or have waited since, Enter opens only to let a rider
+  off or to keep a promise.
 - **It goes on** even if a new guest appears, a rival takes the one you were after, or you pass
   somebody you've promised. Tips drop and fees run as ever. The rivals aren't told where you're
   going, and the end of the input counts only at the next prompt.
@@ -129,6 +133,8 @@ For any list of guests and any moves:
   to the floor that you chose, and nobody gets on or off it.
 - Once a trip starts, you aren't asked for a move until it arrives, or until going on would carry a
   rider away from their floor. It doesn't start again after that, or go on after the bell.
+- Enter always stands for a legal move. With no promise, it opens just when a rider wants that
+  floor, or when the last turn brought a trip there and a guest could board.
 - Rivals make only legal moves. You always have one, and the rules refuse only illegal ones. A
   refusal, help or a mistyped command uses no turn, and leaves the position as it was.
 - "Let off only" is a legal move, and leaves your car empty.
@@ -169,6 +175,7 @@ offers $2 to $7 or $11 to $15.
   that one with no trip is the same as before there were trips, in those and eight more.
 - Which floor a line stands for, and that a trip prints just what its `u`s or `d`s would, without
   their prompts.
+- That at the end of a trip, Enter opens just when the prompt offers to, and the same way as `o`.
 - Which command a line stands for, and the rest of what's printed: the shafts, the news, the prompt,
   and the report's table, waiting times and ties.
 

@@ -21,8 +21,9 @@ pub const help = """
   You can't reverse on a rider or skip their stop. Nobody boards after turn 60.
   """
 
-// The atrium settles what a bare "open" or an empty line means.
-pub fn parse(line: [u8], atrium: Atrium) -> Command? {
+// The atrium settles what a bare "open" or an empty line means. An empty line also goes by whether
+// the last turn brought a trip to its floor.
+pub fn parse(line: [u8], atrium: Atrium, has_arrived: Bool = false) -> Command? {
   // Until the player quits, their doors take on guests as anyone's do.
   claim result != some(:play(:unload))
 
@@ -40,7 +41,7 @@ pub fn parse(line: [u8], atrium: Atrium) -> Command? {
     "ou" | "openup" => :play(:open(:up))
     "od" | "opendown" => :play(:open(:down))
     "w" | "wait" => :play(:wait)
-    "" => :play(next_step(atrium))
+    "" => :play(next_step(atrium, has_arrived))
     "h" | "help" | "?" => :help
     "q" | "quit" => :quit
     else => none
@@ -55,16 +56,40 @@ fn way_to_keep_promise(atrium: Atrium) -> Direction? {
 }
 
 // Returns what Enter does. Riders come before fetching a promised guest from another floor.
-fn next_step(atrium: Atrium) -> Action {
+fn next_step(atrium: Atrium, has_arrived: Bool) -> Action {
   claim atrium.allows(:you, result) and result != :unload
-  claim if atrium.promise is none { result == atrium.duty(:you) }
+
+  // With no promise, it's your duty, unless a trip has just brought you to a guest who could board.
+  claim if atrium.promise is none {
+    result
+      == if has_arrived and could_board(atrium) {
+        :open(atrium.door_direction(:you))
+      } else {
+        atrium.duty(:you)
+      }
+  }
 
   if way_to_keep_promise(atrium) is some(direction) { return :open(direction) }
   if atrium.promised_guest() is some(guest) and atrium.load(:you) == 0 {
     return :move(if guest.from > atrium.floor(:you) { :up } else { :down })
   }
 
+  if has_arrived and atrium.promise is none and not ways_to_board(atrium).is_empty() {
+    return :open(atrium.door_direction(:you))
+  }
+
   atrium.duty(:you)
+}
+
+// Says whether somebody on your floor is going a way that you may open for, and there'd be room.
+spec fn could_board(atrium: Atrium) -> Bool {
+  here = atrium.floor(:you)
+  atrium.fares.count(fare => fare.rides(:you) and fare.guest.to != here) < 4
+    and any fare in atrium.fares {
+      fare.status is :waiting
+        and fare.guest.from == here
+        and atrium.allows(:you, :open(fare.guest.direction()))
+    }
 }
 
 // Lists the moves that are legal and would do something.
@@ -76,10 +101,7 @@ pub fn prompt(atrium: Atrium) -> Text {
     }
   }
 
-  boarding = Direction.all.filter(direction => {
-    atrium.can_take_on(:you, direction) and is_wanted(atrium, direction)
-  })
-
+  boarding = ways_to_board(atrium)
   if boarding.size > 1 {
     for direction in boarding {
       choices.push("o{key(direction)} open going {direction.name}")
@@ -94,6 +116,13 @@ pub fn prompt(atrium: Atrium) -> Text {
 
   choices.push("w wait")
   "Your move ({choices.join(", ")}):"
+}
+
+// Returns the directions that you could open for, and have a guest board.
+fn ways_to_board(atrium: Atrium) -> List<Direction> {
+  Direction.all.filter(direction => {
+    atrium.can_take_on(:you, direction) and is_wanted(atrium, direction)
+  })
 }
 
 // As the last riders get off, opening for the other direction leaves behind a queue that's all

@@ -108,6 +108,21 @@ test "a promise doesn't steer a car that's full, committed the other way, or bus
   expect prompt(atrium) == prompt(unpromised)
 }
 
+test "at the end of a trip, Enter does what a bare open does if the prompt offers to open" {
+  (going_up, going_down) = (guest("Cy", 5, 8), guest("Dev", 5, 1))
+  (atrium, action) = each(
+    (scene([5, 1, 8], [going_up]), Action.open(:up)),
+    (scene([5, 1, 8], [going_down, going_up]), Action.open(:down)),
+    (arriving([guest("Ada", 4, 8)], [going_down, going_up]), Action.open(:up)),
+    (arriving([guest("Ada", 4, 5)], [going_down]), Action.open(:down)),
+    (scene([4, 1, 8], [going_up]), Action.wait),
+    (arriving([guest("Ada", 4, 8)], [going_down]), Action.move(:up)),
+    (arriving(List.filled(4, guest("Ada", 4, 8)), [going_up]), Action.move(:up)),
+  )
+  expect parse("", atrium, has_arrived: true) == :play(action)
+  expect prompt(atrium).contains(" open") == (parse("o", atrium) == :play(action))
+}
+
 test "the prompt offers to let off only, as the last riders get off beside a one-way queue" {
   (from, here, to, keys) = each(
     (4, 5, 2, "ou"),

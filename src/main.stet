@@ -67,11 +67,19 @@ fn play(seed: Int) {
     }
   }
 
+  // You've arrived just when the last turn was a trip's, and brought you to its floor.
+  claim before take_turn(position, _, arrived) {
+    arrived == any travel(moved, floor) returned went {
+      went and moved.atrium.floor(:you) == floor and moved.atrium.turn == position.atrium.turn
+    }
+  }
+
   Console.print("Glass Elevator Rivals, seed {seed}\n{commands.help}")
   var shift = Shift.new(guests.stream(seed)), input = io.stdin()
   show(shift.atrium, shift.atrium)  // No turn has been played, so the only news is who is waiting.
 
   var trip: Floor? = none  // This is where your car is going. The rivals never see it.
+  var has_arrived = false  // This says whether the last turn brought a trip to its floor.
   while not shift.is_over() {
     invariant shift.atrium.turn + shift.turns_left() <= 61 + 11
     invariant show.calls.size == shift.atrium.turn
@@ -85,6 +93,13 @@ fn play(seed: Int) {
       trip == destination or shift.atrium.turn > 60 or not can_travel(shift.atrium, destination)
     }
 
+    // After the bell, the car may wind down to a trip's floor, but there's no prompt then.
+    invariant every travel(moved) returned _ { moved.atrium.turn <= shift.atrium.turn }
+    invariant shift.atrium.turn > 60
+      or has_arrived == any travel(moved, floor) returned went {
+        went and moved.atrium.floor(:you) == floor and moved.atrium.turn == shift.atrium.turn
+      }
+
     before = copy shift.atrium
     if not shift.atrium.is_boarding() {
       shift.carry_on()
@@ -94,7 +109,7 @@ fn play(seed: Int) {
         continue
       }
     } else {
-      match take_turn(edit shift, edit input) {
+      match take_turn(edit shift, edit input, has_arrived) {
         :played => {}
         :promised => continue
         :set_out(destination) => {
@@ -109,6 +124,7 @@ fn play(seed: Int) {
       }
     }
 
+    has_arrived = trip == shift.atrium.floor(:you)
     show(before, shift.atrium)
   }
 
@@ -201,7 +217,7 @@ type Outcome = played | promised | set_out(Floor) | quit
 
 // Asks until the player makes a legal move or a promise, picks another floor, or quits. The end of
 // the input counts as quitting. A promise or a floor leaves the turn still to be played.
-fn take_turn(edit shift: Shift, edit input: io.Reader) -> Outcome {
+fn take_turn(edit shift: Shift, edit input: io.Reader, has_arrived: Bool) -> Outcome {
   proved require shift.atrium.turn <= 60
   claim shift.guest_count() == (old shift).guest_count()
 
@@ -212,6 +228,11 @@ fn take_turn(edit shift: Shift, edit input: io.Reader) -> Outcome {
     shift.atrium.adds_promise((old shift).atrium)
   } else {
     identical(shift, old shift)
+  }
+
+  // Nor do they change what the next line means.
+  claim before commands.parse(_, atrium, arrived) {
+    identical(atrium, (old shift).atrium) and arrived == has_arrived
   }
 
   // The only move that's ever tried is the latest command, in the position that it was typed for.
@@ -234,7 +255,7 @@ fn take_turn(edit shift: Shift, edit input: io.Reader) -> Outcome {
   loop {
     Console.print(commands.prompt(shift.atrium))
     line = input.read_line() else return :quit
-    match commands.parse(line, shift.atrium) {
+    match commands.parse(line, shift.atrium, has_arrived) {
       none => Console.print("That isn't a command. Type h for help.")
       some(:help) => Console.print(commands.help)
       some(:quit) => return :quit
