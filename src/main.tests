@@ -842,6 +842,29 @@ test "Enter opens where a trip has just ended, and not later, as the owner recor
   })
 }
 
+// With seed 277, Kit gets off on 6, where Bea is going down, and Ida is waiting on 8.
+test "Enter leaves a guest who's going away from the one you've promised, as the owner recorded"
+    with scenarios {
+  told = """
+    You picked up Kit.
+    You promise to fetch Ida.
+    You delivered Kit (+$14).
+    You picked up Ida.
+    Promise to Ida kept, for $6.
+    """
+  results = """
+    Vera       $72    $0    $72      16           5.3            13
+    Otis       $53    $0    $53      16           4.9            13
+    You        $19    $6    $13       2           3.0             6
+    Left waiting: Jun (waited 13), Ned (waited 12).
+    Vera wins.
+    """
+  with_game(() => {
+    output = run_command("--seed 277", input: "o\np Ida\n\n\n\n\n\n\nq\n").stdout
+    expect your_news(output) == told and output.ends_with("\n{results}\n")
+  })
+}
+
 // The same shift, typed with floors and Enter, and with each of those spelled out as plain moves.
 type TwoWays {
   with_floors: Text = "",
