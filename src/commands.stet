@@ -92,6 +92,36 @@ spec fn could_board(atrium: Atrium) -> Bool {
     }
 }
 
+// When Enter lets your last riders off and your promised guest is on another floor, it takes on
+// nobody who's going away from that floor, whatever the rivals do on that turn. Those who are going
+// toward it are left only if the car is full.
+pub proof fn enter_heads_for_promise(
+  before: Atrium,
+  after: Atrium,
+  actions: [Action; 3],
+  has_arrived: Bool,
+) {
+  spec here = before.floor(:you)
+  spec there = before.promised_guest()?.from else here
+
+  require there != here and before.load(:you) > 0
+  require every fare in before.fares {
+    if fare.rides(:you) { fare.guest.to == here }
+  }
+
+  require actions[0] == next_step(before, has_arrived) and after.carries_out(before, actions)
+
+  claim every fare in after.fares {
+    if fare.rides(:you) {
+      (fare.guest.to > here and there > here) or (fare.guest.to < here and there < here)
+    }
+  }
+
+  claim after.load(:you) == 4 or every fare in after.fares {
+    not fare.waits_at(here, if there > here { :up } else { :down })
+  }
+}
+
 // Lists the moves that are legal and would do something.
 pub fn prompt(atrium: Atrium) -> Text {
   var choices = List<Text>()
