@@ -19,9 +19,10 @@
 13. No rival's move depends on a promise that I made on that same turn.
 14. With no promise, a seed and its moves give the same shift as they did before there were promises. Rules 17 and 18 outrank this.
 15. Each turn of a trip is a whole turn: the rivals move, guests arrive, tips drop and fees run, as on any other.
-16. With no floor number, a seed and its moves give the same shift as they did before there were trips. Only the help differs. Rule 17 outranks this.
+16. With no floor number, a seed and its moves give the same shift as they did before there were trips. Only the help differs. Rules 17 and 19 outrank this.
 17. An average wait is the true average, to the nearest tenth, with halves rounded up.
 18. Enter always makes a legal move. When a trip has just reached the floor that I typed, no promise stands and the prompt offers to open, it does what `o` does.
+19. When Enter lets my last riders off and my promised guest is on another floor, it takes on nobody who's going away from that floor.
 
 ## Other rules
 - A shift has 36 guests. Four are there at the start, and the rest arrive on turns 2 to 57.

@@ -103,8 +103,10 @@ Jo tips $14 on delivery, which leaves you $10 ahead.
 - **Rivals.** They never promise. They hear of yours only when that turn ends, so they may open for
   the guest in vain. From then on, they plan as if neither the guest nor the promise existed.
 - **Driving.** On the guest's floor, if you can take them, `o` and Enter open for their direction.
-  Elsewhere, Enter moves your empty car toward them. Your doors still can't turn anyone away, so a
-  new rider may carry you the wrong way while the fees run.
+  Elsewhere, Enter moves your empty car toward them, and as your last riders get off, it opens for
+  the direction that leads to them. Guests who are going that way board as ever, so one of them may
+  still carry you past your guest while the fees run. Away from your guest's floor, `o` takes no
+  notice of the promise, so it may take on a rider who carries you the wrong way.
 
 ## What's proved
 For any list of guests and any moves:
@@ -135,6 +137,8 @@ For any list of guests and any moves:
   rider away from their floor. It doesn't start again after that, or go on after the bell.
 - Enter always stands for a legal move. With no promise, it opens just when a rider wants that
   floor, or when the last turn brought a trip there and a guest could board.
+- When Enter lets your last riders off and your promised guest is on another floor, it takes on
+  nobody who's going away from that floor. Those going toward it are left only if your car is full.
 - Rivals make only legal moves. You always have one, and the rules refuse only illegal ones. A
   refusal, help or a mistyped command uses no turn, and leaves the position as it was.
 - "Let off only" is a legal move, and leaves your car empty.
@@ -169,8 +173,8 @@ offers $2 to $7 or $11 to $15.
 - That a seed replays, and the odds of each guest's offer, floors and arrival.
 - How the rivals plan, and what their two styles do. In 1,000 drawn positions, a rival who sets out
   for a guest keeps going. Three recorded shifts catch most other changes there.
-- Which guest a name stands for, which refusal a promise gets, and where a promise steers `o` and
-  Enter.
+- Which guest a name stands for, which refusal a promise gets, and where else a promise steers `o`
+  and Enter.
 - That a shift with no promise is the same as before there were promises, in 11 recorded shifts, and
   that one with no trip is the same as before there were trips, in those and eight more.
 - Which floor a line stands for, and that a trip prints just what its `u`s or `d`s would, without

@@ -55,7 +55,8 @@ fn way_to_keep_promise(atrium: Atrium) -> Direction? {
   if is_here and atrium.can_take_on(:you, guest.direction()) { guest.direction() } else { none }
 }
 
-// Returns what Enter does. Riders come before fetching a promised guest from another floor.
+// Returns what Enter does. Riders come before fetching a promised guest from another floor, but
+// the car turns toward that floor as the last of them get off.
 fn next_step(atrium: Atrium, has_arrived: Bool) -> Action {
   claim atrium.allows(:you, result) and result != :unload
 
@@ -70,8 +71,9 @@ fn next_step(atrium: Atrium, has_arrived: Bool) -> Action {
   }
 
   if way_to_keep_promise(atrium) is some(direction) { return :open(direction) }
-  if atrium.promised_guest() is some(guest) and atrium.load(:you) == 0 {
-    return :move(if guest.from > atrium.floor(:you) { :up } else { :down })
+  if atrium.promised_guest() is some(guest) and atrium.heading(:you) is none {
+    toward: Direction = if guest.from > atrium.floor(:you) { :up } else { :down }
+    return if atrium.owes_stop(:you) { :open(toward) } else { :move(toward) }
   }
 
   if has_arrived and atrium.promise is none and not ways_to_board(atrium).is_empty() {

@@ -98,13 +98,27 @@ test "a promise doesn't steer a car that's full, committed the other way, or bus
     (List.filled(4, guest("Ada", 4, 8)), "Dev"),
     (List.filled(1, guest("Ada", 4, 8)), "Cy"),
     (List.filled(1, guest("Ada", 4, 8)), "Eli"),
-    (List.filled(1, guest("Ada", 4, 5)), "Eli"),
+    (List.filled(1, guest("Ada", 4, 5)) + [guest("Bo", 4, 8)], "Eli"),
   )
   unpromised = arriving(riders, waiting)
   var atrium = copy unpromised
   _ = atrium.make_promise(name)
   line = each("", "o")
   expect parse(line, atrium) == parse(line, unpromised)
+  expect prompt(atrium) == prompt(unpromised)
+}
+
+test "as your last riders get off, Enter opens toward a promised guest, and a bare open doesn't" {
+  (floor, direction) = each((2, Direction.down), (7, Direction.up))
+  (going_up, going_down) = (guest("Cy", 5, 8), guest("Dev", 5, 1))
+  queue: List<Guest> =
+    each([], [going_up], [going_down], [going_up, going_down], [going_down, going_up])
+  riders = List.filled(each(1, 4), guest("Ada", each(4, 6), 5))
+  unpromised = arriving(riders, queue + [guest("Eli", floor, 8)])
+  var atrium = copy unpromised
+  _ = atrium.make_promise("Eli")
+  expect parse("", atrium, has_arrived: each(false, true)) == :play(:open(direction))
+  expect parse("o", atrium) == parse("o", unpromised)
   expect prompt(atrium) == prompt(unpromised)
 }
 
