@@ -526,6 +526,7 @@ const shifts_with_promises: List<(Int, Text, Text, Text)> = [
     """
       You promise to fetch Lev.
       1 |          | [^ 7...] |          | Lev ^8 $4*  Liv ^5 $4
+      Promise to Lev broken, for $6.
       """,
     """
       Vera       $91    $0    $91      20           5.3            32
@@ -591,6 +592,7 @@ const shifts_with_promises: List<(Int, Text, Text, Text)> = [
     "ou\n\np Ned\nq\n",
     """
       You promise to fetch Ned.
+      Promise to Ned broken, for $5.
       """,
     """
       Vera      $113    $0   $113      17           5.2            19
@@ -862,6 +864,66 @@ test "Enter leaves a guest who's going away from the one you've promised, as the
   with_game(() => {
     output = run_command("--seed 277", input: "o\np Ida\n\n\n\n\n\n\nq\n").stdout
     expect your_news(output) == told and output.ends_with("\n{results}\n")
+  })
+}
+
+// Each shift has a promise standing after its moves, and then all that's printed once you clock
+// off.
+const shifts_given_up: List<(Int, Text, Text)> = [
+  (
+    1,
+    "u\no\n\np Jo\n",
+    """
+      Promise to Jo broken, for $16.
+
+      The shift is over. Waits are in turns.
+      Operator  Tips  Fees  Score  Guests  Average wait  Longest wait
+      Otis      $102    $0   $102      20           5.3            18
+      Vera       $69    $0    $69      14           5.4            13
+      You         $4   $16   -$12       1           1.0             1
+      Left waiting: Pia (waited 4).
+      Otis wins.
+      """,
+  ),
+  (
+    18,
+    "5\no\n1\no\n2\np Ada\n\n",
+    """
+      Promise to Ada broken, for $4.
+
+      The shift is over. Waits are in turns.
+      Operator  Tips  Fees  Score  Guests  Average wait  Longest wait
+      Otis       $79    $0    $79      16           3.3            15
+      Vera       $67    $0    $67      16           8.6            28
+      You        $22    $4    $18       4           2.3             3
+      Every guest was delivered.
+      Otis wins.
+      """,
+  ),
+  (
+    5,
+    "p Liv\n8\n",
+    """
+      Promise to Liv broken, for $19.
+
+      The shift is over. Waits are in turns.
+      Operator  Tips  Fees  Score  Guests  Average wait  Longest wait
+      Otis       $85    $0    $85      19           5.0            14
+      Vera       $80    $0    $80      16           5.3            22
+      You         $0   $19   -$19       0             -             -
+      Left waiting: Ivo (waited 7).
+      Otis wins.
+      """,
+  ),
+]
+
+test "quitting or the end of the input says what the broken promise cost, as the owner recorded"
+    with scenarios {
+  (seed, moves, ending) = each(shifts_given_up)
+  with_game(() => {
+    expect run_command("--seed {seed}", input: moves + each("q\n", "")).stdout.ends_with(
+      "\nYou clock off. Your car finishes its stops, and the rivals work on.\n{ending}\n"
+    )
   })
 }
 
