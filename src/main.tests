@@ -943,8 +943,10 @@ fn random_trips(seed: Int) -> TwoWays {
   var arrived_on: Int? = none  // This is the turn that began with a trip at its floor.
   while shift.atrium.turn <= 60 and not shift.is_over() {
     input.prompts += 1
+    newest = shift.atrium.fares.last_where(fare => fare.status is :waiting)
     if rng.below(3) > 0 {
-      name = shift.atrium.fares[rng.below(shift.atrium.fares.size)].guest.name
+      anyone = shift.atrium.fares[rng.below(shift.atrium.fares.size)].guest.name
+      name = if rng.below(4) == 0 { anyone } else { newest?.guest.name else anyone }
       line = ["p {name}", "", "", "", "", "o", "u", "d", "w", "h", "x"][rng.below(11)]
       opens = line == ""
         and arrived_on == shift.atrium.turn
@@ -968,7 +970,6 @@ fn random_trips(seed: Int) -> TwoWays {
     }
 
     // An empty car goes for the newest guest, so that plenty of trips have riders.
-    newest = shift.atrium.fares.last_where(fare => fare.status is :waiting)
     wanted = if shift.atrium.load(:you) == 0 { newest?.guest.from } else { none }
     floor = wanted else rng.between(1, 8)
     input.with_floors.add("{floor}\n")
@@ -995,7 +996,7 @@ test "in random play, a trip plays the turns that u or d would, and Enter opens 
     with scenarios {
   with_game(() => {
     var cut_short = 0, opened_on_arrival = 0
-    for seed in 0..16 {
+    for seed in 0..24 {
       input = random_trips(seed)
       output = run_command("--seed {seed}", input: input.with_floors).stdout
       expect without_prompts(output).lines().filter(line => not line.contains("already on floor"))
@@ -1006,5 +1007,54 @@ test "in random play, a trip plays the turns that u or d would, and Enter opens 
     }
 
     expect cut_short >= 5 and opened_on_arrival >= 20
+  })
+}
+
+// Checks from the output alone that each promise is followed by one line about its end, and that
+// their costs add up to your fees in the report. Returns those lines.
+fn promise_ends(output: Str) -> List<Text> {
+  var ends = List<Text>(), standing: Text? = none, total = 0
+  for line in output.lines() {
+    if line.strip_prefix("You promise to fetch ") is some(name) {
+      expect standing is none
+      standing = copy name.trim_suffix(".")
+    } else if line.words().list() is ["Promise", "to", name, "kept," | "broken,", "for", cost] {
+      expect standing == some(copy name)
+      standing = none
+      total += cost.trim_prefix("$").trim_suffix(".").to_int() else panic("not an amount")
+      ends.push(copy line)
+    }
+  }
+
+  row = output.lines().last_where(line => line.starts_with("You  ")) else panic("no report")
+  expect standing is none and row.words().get(2) == "${total}"
+  ends
+}
+
+// The input ends after each line in turn, so it also does just after a promise is made or kept.
+test "however random play ends, each promise's end is told once, and their costs are your fees"
+    with scenarios {
+  set_time_limit(120s)
+  with_game(() => {
+    var kept = 0, given_up = 0, too_late = 0
+    for seed in 0..3 {
+      var input = ""
+      for line in random_trips(seed).with_floors.lines() {
+        input.add("{line}\n")
+        output = run_command("--seed {seed}", input: input).stdout
+        for end in promise_ends(output) {
+          if end.contains(" kept, ") {
+            kept += 1
+          } else if output.contains("the rivals work on.\n{end}\n") {
+            given_up += 1
+          } else {
+            expect output.contains("\nThe bell rings!")
+            too_late += 1
+          }
+        }
+      }
+    }
+
+    expect kept > 0 and given_up > 0 and too_late > 0
   })
 }
