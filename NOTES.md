@@ -19,10 +19,11 @@
 13. No rival's move depends on a promise that I made on that same turn.
 14. With no promise, a seed and its moves give the same shift as they did before there were promises. Rules 17 and 18 outrank this.
 15. Each turn of a trip is a whole turn: the rivals move, guests arrive, tips drop and fees run, as on any other.
-16. With no floor number, a seed and its moves give the same shift as they did before there were trips. Only the help differs. Rules 17 and 19 outrank this.
+16. With no floor number, a seed and its moves give the same shift as they did before there were trips. Only the help differs. Rules 17, 19 and 20 outrank this.
 17. An average wait is the true average, to the nearest tenth, with halves rounded up.
 18. Enter always makes a legal move. When a trip has just reached the floor that I typed, no promise stands and the prompt offers to open, it does what `o` does.
 19. When Enter lets my last riders off and my promised guest is on another floor, it takes on nobody who's going away from that floor.
+20. Every promise's end is announced just once, with its cost, and those costs add up to my fees in the report.
 
 ## Other rules
 - A shift has 36 guests. Four are there at the start, and the rest arrive on turns 2 to 57.
@@ -42,9 +43,9 @@
 - `p` or `promise` needs a space before the name, and all the rest of the line is the name. So `pjo` and `promise` aren't commands, and `p Jo Max` names nobody.
 - While a promise stands, another is refused with `You've already promised Jo.`, whatever the name. Otherwise a name that's unknown, yet to arrive, riding or delivered gets `Nobody of that name is waiting.`
 - When the rivals predict first pick, they count only the fees of promises that have ended. The real first pick counts every fee, so a rival can expect to win a tie and lose it.
-- A promise stands all through the turn on which you quit, so that turn costs $1 and no rival can take the guest on it. The news of its breaking isn't printed, and its cost shows in the report.
+- A promise stands all through the turn on which you quit, so that turn costs $1 and no rival can take the guest on it. The news of its breaking comes straight after the line that begins `You clock off.`
 - The news of a promise's end comes after your other news and before Otis's, and gives all that it cost.
-- From the turn on which you quit, or the input ends, your car delivers its riders and takes on nobody, even guests who are going its way. They stay in their queue. Once it's empty, it stays where it is. Those turns aren't printed. The report follows, and the exit code is 0.
+- From the turn on which you quit, or the input ends, your car delivers its riders and takes on nobody, even guests who are going its way. They stay in their queue. Once it's empty, it stays where it is. Those turns aren't printed, apart from the news of a broken promise. The report follows, and the exit code is 0.
 - The rivals aren't told that you've quit, so they go on planning as if your car might take guests.
 - A shift ends before the bell if every guest has been delivered.
 - A wait runs from arriving to boarding, or to the bell for a guest who's left waiting.

@@ -98,6 +98,7 @@ Jo tips $14 on delivery, which leaves you $10 ahead.
 - **Fees.** Each turn costs $1 as it ends, including the one on which they board. If they're still
   waiting at the end of turn 60, or of the turn on which you quit or the input ends, the promise is
   broken. You also pay what they were offering on that turn, and they're an ordinary guest again.
+  However a promise ends, one line says so, and gives all that it cost.
 - **Scores.** A score is tips less fees, and may be negative. It's what the score line shows, and it
   decides the winner, and first pick between equally full cars. Nobody receives the fees.
 - **Rivals.** They never promise. They hear of yours only when that turn ends, so they may open for
@@ -175,8 +176,10 @@ offers $2 to $7 or $11 to $15.
   for a guest keeps going. Three recorded shifts catch most other changes there.
 - Which guest a name stands for, which refusal a promise gets, and where else a promise steers `o`
   and Enter.
+- That each promise's end is announced once, and that the costs given add up to the report's fees.
 - That a shift with no promise is the same as before there were promises, in 11 recorded shifts, and
-  that one with no trip is the same as before there were trips, in those and eight more.
+  that one with no trip is the same as before there were trips, in those and eight more. Those
+  allow for a later change: the line about a promise that's broken by quitting.
 - Which floor a line stands for, and that a trip prints just what its `u`s or `d`s would, without
   their prompts.
 - That at the end of a trip, Enter opens just when the prompt offers to, and the same way as `o`.

@@ -119,6 +119,12 @@ fn play(seed: Int) {
         :quit => {
           Console.print("You clock off. Your car finishes its stops, and the rivals work on.")
           finish(edit shift)
+
+          // The turns after quitting aren't shown, but a promise that they broke is still news.
+          for ended in shift.atrium.settlements[before.settlements.size..] {
+            Console.print(news.promise_end(ended))
+          }
+
           break
         }
       }

@@ -8,10 +8,7 @@ pub fn last_turn(before: Atrium, atrium: Atrium) -> List<Text> {
   for car in Car.all {
     if deliveries(atrium, car) is some(line) { lines.push(line) }
     if pickups(before, atrium, car) is some(line) { lines.push(line) }
-    if just_settled(atrium, car) is some(ended) {
-      outcome = if ended.is_kept { "kept" } else { "broken" }
-      lines.push("Promise to {ended.guest.name} {outcome}, for ${ended.cost}.")
-    }
+    if just_settled(atrium, car) is some(ended) { lines.push(promise_end(ended)) }
   }
 
   newcomers = atrium.fares.filter(fare => fare.guest.arrives == atrium.turn)
@@ -25,6 +22,11 @@ pub fn last_turn(before: Atrium, atrium: Atrium) -> List<Text> {
   }
 
   lines
+}
+
+pub fn promise_end(ended: Settlement) -> Text {
+  outcome = if ended.is_kept { "kept" } else { "broken" }
+  "Promise to {ended.guest.name} {outcome}, for ${ended.cost}."
 }
 
 fn deliveries(atrium: Atrium, car: Car) -> Text? {
