@@ -1,7 +1,7 @@
 # Notes
 
 ## Open questions
-- What should a trip do when a rider is in its way? The ticket sends your car to the floor that you type, with the doors shut, and doesn't mention riders. Rule 2 forbids passing a rider's floor or reversing on them, and it comes first. So for now a trip that would pass a rider's floor goes that far and ends there, and one that can't start is refused. The other choice is to refuse both before the car moves. None of the ticket's eight cases has a rider in the way.
+None.
 
 ## Rules that must always hold
 1. Every guest is yet to arrive, waiting, riding one car or delivered, and goes through those in that order. Nobody is lost or turns up twice.
@@ -42,6 +42,7 @@
 - Your own floor gets `You're already on floor 4.`, even if a rider wants to get off there.
 - `p` or `promise` needs a space before the name, and all the rest of the line is the name. So `pjo` and `promise` aren't commands, and `p Jo Max` names nobody.
 - While a promise stands, another is refused with `You've already promised Jo.`, whatever the name. Otherwise a name that's unknown, yet to arrive, riding or delivered gets `Nobody of that name is waiting.`
+- A promise that can't be kept is accepted, like any other poor move.
 - When the rivals predict first pick, they count only the fees of promises that have ended. The real first pick counts every fee, so a rival can expect to win a tie and lose it.
 - A promise stands all through the turn on which you quit, so that turn costs $1 and no rival can take the guest on it. The news of its breaking comes straight after the line that begins `You clock off.`
 - The news of a promise's end comes after your other news and before Otis's, and gives all that it cost.
@@ -53,6 +54,7 @@
 - In the score line, each name and "Waiting" starts in the same column whatever the scores.
 - A pickup is called a snatch if, at the end of that turn, another car with room is within a floor, and isn't committed the other way or to going on away from that floor. It pays nothing extra. A pickup that includes a promised guest is never called one, and lists its names in order of arrival like any other.
 - A car doesn't count for a snatch if it left the guests' floor on that turn, or if that turn's number, plus the floors that it was away at the start of the turn, is over 60. Stops that it owes aren't counted. If both other cars count, the news names the first of You, Otis and Vera.
-- A rival who has set out for a guest keeps going until their doors open, unless a guest arrives or another car acts.
+- A rival who has set out for a guest keeps going until their doors open, unless a guest arrives, another car acts or they hear of a promise.
+- A rival may open for guests whom the other rival gets, even on turn 60.
 - Vera counts a tip as half as much again if she can beat you to the guest, and has at most three turns to do it in.
 - A rival with nothing worth fetching rests on floor 4.
