@@ -119,12 +119,7 @@ fn play(seed: Int) {
         :quit => {
           Console.print("You clock off. Your car finishes its stops, and the rivals work on.")
           finish(edit shift)
-
-          // The turns after quitting aren't shown, but a promise that they broke is still news.
-          for ended in shift.atrium.settlements[before.settlements.size..] {
-            Console.print(news.promise_end(ended))
-          }
-
+          show_broken_promise(before, shift.atrium)
           break
         }
       }
@@ -294,4 +289,11 @@ fn show(before: Atrium, atrium: Atrium) {
   Console.print("")
   for line in news.last_turn(before, atrium) { Console.print(line) }
   Console.print(shafts.draw(atrium))
+}
+
+// The turns after quitting aren't shown, but a promise that they broke is still news.
+fn show_broken_promise(before: Atrium, atrium: Atrium) {
+  for ended in atrium.settlements[before.settlements.size..] {
+    Console.print(news.promise_end(ended))
+  }
 }
