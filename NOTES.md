@@ -7,23 +7,19 @@ None.
 1. Every guest is yet to arrive, waiting, riding one car or delivered, and goes through those in that order. Nobody is lost or turns up twice.
 2. No rider is ever carried away from their floor. A car can't reverse on a rider, or leave a rider's floor with them still aboard.
 3. Rivals plan only around guests who have already appeared.
-4. Rivals obey the same rules as I do, and no car ever holds more than four.
-5. I always have a legal move, and a move that's refused costs me nothing.
-6. A tip is paid once, to the operator who delivered the guest, and it's what the guest was offering when they boarded.
-7. The same seed and the same moves give the same shift.
-8. All three cars act at once. Every move that's chosen is carried out, and no rival's move depends on mine of the same turn.
-9. A shift always ends, at most 11 turns after the bell. It never ends with a rider aboard, or before the bell with a guest still to be delivered.
-10. Once I've quit, nobody boards my car, and every rider who was aboard is still delivered and pays me.
-11. Every move that the prompt offers is legal, and "let off only" never takes a guest on.
-12. While my promise stands, its guest boards no other car. Every promise ends just once, kept or broken, and I pay exactly its fees.
-13. No rival's move depends on a promise that I made on that same turn.
-14. With no promise, a seed and its moves give the same shift as they did before there were promises. Rules 17 and 18 outrank this.
-15. Each turn of a trip is a whole turn: the rivals move, guests arrive, tips drop and fees run, as on any other.
-16. With no floor number, a seed and its moves give the same shift as they did before there were trips. Only the help differs. Rules 17, 19 and 20 outrank this.
-17. An average wait is the true average, to the nearest tenth, with halves rounded up.
-18. Enter always makes a legal move. When a trip has just reached the floor that I typed, no promise stands and the prompt offers to open, it does what `o` does.
-19. When Enter lets my last riders off and my promised guest is on another floor, it takes on nobody who's going away from that floor.
-20. Every promise's end is announced just once, with its cost, and those costs add up to my fees in the report.
+4. Rivals obey the same rules as you do, and no car ever holds more than four.
+5. All three cars act at once. Every move that's chosen is carried out, and no rival's move depends on your move or your promise of the same turn.
+6. You always have a legal move. Enter and every move that the prompt offers are legal, and a move that's refused costs you nothing.
+7. "Let off only" never takes a guest on.
+8. When a trip has just reached the floor that you typed, no promise stands and the prompt offers to open, Enter does what `o` does.
+9. When Enter lets your last riders off and your promised guest is on another floor, it takes on nobody who's going away from that floor.
+10. Each turn of a trip is a whole turn: the rivals move, guests arrive, tips drop and fees run, as on any other.
+11. A tip is paid once, to the operator who delivered the guest, and it's what the guest was offering when they boarded.
+12. While your promise stands, its guest boards no other car. Every promise ends just once, kept or broken, and you pay exactly its fees. Its end is announced just once, with its cost, and those costs add up to your fees in the report.
+13. Once you've quit, nobody boards your car, and every rider who was aboard is still delivered and pays you.
+14. A shift always ends, at most 11 turns after the bell. It never ends with a rider aboard, or before the bell with a guest still to be delivered.
+15. An average wait is the true average, to the nearest tenth, with halves rounded up.
+16. The same seed and the same moves give the same shift.
 
 ## Other rules
 - A shift has 36 guests. Four are there at the start, and the rest arrive on turns 2 to 57.
