@@ -4,10 +4,13 @@ import server/scenarios { becomes_true, run_command, start_command }
 import ./atrium { Action }
 import ./rivals
 
-fn with_game(scene: fn()) { scenarios.run(main, autostart: false, scene) }
+pub fn with_game(scene: fn()) { scenarios.run(main, autostart: false, scene) }
 
-fn transcript(input: Str) -> Text {
-  result = run_command("--seed 1", input: input)
+// Plays a shift, checks that the program ends cleanly, and returns all that it printed.
+pub fn transcript(seed: Int, input: Str) -> Text { output_of("--seed {seed}", input) }
+
+fn output_of(arguments: Str, input: Str) -> Text {
+  result = run_command(arguments, input: input)
   expect result.exit_code == 0 and result.stderr == ""
   result.stdout
 }
@@ -15,7 +18,7 @@ fn transcript(input: Str) -> Text {
 // With seed 1, Lev is on the floor above the player, and wants the one above that.
 test "the player can pick a guest up, deliver them and be paid" with scenarios {
   with_game(() => {
-    output = transcript("u\no\n\n\nq\n")
+    output = transcript(1, "u\no\n\n\nq\n")
     expect output.contains("\nYou picked up Lev.\n")
     expect output.contains("\nYou delivered Lev (+$4).\n")
     expect output.contains("\nYou         $4    $0     $4       1           1.0             1\n")
@@ -24,7 +27,7 @@ test "the player can pick a guest up, deliver them and be paid" with scenarios {
 
 test "mistakes and help are answered, and cost no turn" with scenarios {
   with_game(() => {
-    output = transcript("u\no\nd\nxyzzy\nh\nu\nu\n")
+    output = transcript(1, "u\no\nd\nxyzzy\nh\nu\nu\n")
     expect output.contains("\nYou can't reverse while a rider still needs to go farther.\n")
     expect output.contains("\nThat isn't a command. Type h for help.\n")
     expect output.contains("\nA rider wants this floor, so you have to open first.\n")
@@ -35,8 +38,8 @@ test "mistakes and help are answered, and cost no turn" with scenarios {
 
 test "quitting and running out of input both still deliver the riders" with scenarios {
   with_game(() => {
-    output = transcript("u\no\nq\nd\n")
-    expect output == transcript("u\no\n")
+    output = transcript(1, "u\no\nq\nd\n")
+    expect output == transcript(1, "u\no\n")
     expect output.contains("\nYou         $4    $0     $4       1")
   })
 }
@@ -44,14 +47,14 @@ test "quitting and running out of input both still deliver the riders" with scen
 // With seed 70, Liv is your only rider as you quit.
 test "after you quit, you're paid for the riders who were aboard and nobody else" with scenarios {
   with_game(() => {
-    output = run_command("--seed 70", input: each("o\nq\n", "o\n")).stdout
+    output = transcript(70, each("o\nq\n", "o\n"))
     expect output.contains("\nYou         $4    $0     $4       1           0.0             0\n")
   })
 }
 
 test "a rider who's held until the bell is delivered without asking" with scenarios {
   with_game(() => {
-    output = transcript("u\no\n" + "w\n".repeat(58))
+    output = transcript(1, "u\no\n" + "w\n".repeat(58))
     expect output.count("\nTurn ") == 60 and output.count("\nYour move") == 60
     (_, some(ending)) = output.cut_text("The bell rings!") else panic("the bell didn't ring")
     expect ending.contains("\nYou delivered Lev (+$4).\n") and not ending.contains("clock off")
@@ -60,9 +63,9 @@ test "a rider who's held until the bell is delivered without asking" with scenar
 
 test "a random shift prints the seed that replays it" with scenarios {
   with_game(() => {
-    first = run_command("", input: "u\no\n").stdout
+    first = output_of("", "u\no\n")
     seed = first.lines()[0].trim_prefix("Glass Elevator Rivals, seed ")
-    expect run_command("--seed {seed}", input: "u\no\n").stdout == first
+    expect output_of("--seed {seed}", "u\no\n") == first
   })
 }
 
@@ -86,7 +89,7 @@ test "a seed has to be a number" with scenarios {
 
 test "a move off the end of the shaft is refused" with scenarios {
   with_game(() => {
-    output = transcript("d\nd\nd\nd\n")
+    output = transcript(1, "d\nd\nd\nd\n")
     expect output.count("\nThe shaft ends here.\n") == 1 and output.count("\nTurn ") == 4
   })
 }
@@ -108,13 +111,13 @@ test "seed 1 leads to the position in README.md" with scenarios {
       1 |          |          |          |
       Your move (o open, w wait):
       """
-    expect transcript("u\no\n\n").contains(position)
+    expect transcript(1, "u\no\n\n").contains(position)
   })
 }
 
 test "seed 1 leads to the promise in README.md" with scenarios {
   with_game(() => {
-    output = transcript("u\no\n\np Jo\n\n\n\n\n\n\n")
+    output = transcript(1, "u\no\n\np Jo\n\n\n\n\n\n\n")
     expect output.contains("\nYou promise to fetch Jo.\n")
     expect output.contains("\n4 |          | [^ 58..] |          | Jo ^5 $15*\n")
     expect output.contains("\nYou picked up Jo.\nPromise to Jo kept, for $4.\n")
@@ -125,7 +128,7 @@ test "seed 1 leads to the promise in README.md" with scenarios {
 test "seed 2 leads to the trips in README.md" with scenarios {
   (floor, refusal) = each((4, ""), (1, "A rider wants this floor, so you have to open first.\n"))
   with_game(() => {
-    output = run_command("--seed 2", input: "6\nod\n{floor}\n").stdout
+    output = transcript(2, "6\nod\n{floor}\n")
     expect output.contains("\nYou snatched Nia, Eli from Vera!\n")
     expect floors_and_prompts(output) == "4?56?6?54?"
     expect output.contains("|\n{refusal}Your move (o open, w wait):\nYou clock off.")
@@ -142,9 +145,7 @@ test "the news names a car that was coming, and none that drove away or had no t
     (127, "u\nod\n", "You snatched Gus from Vera!"),
     (40, "w\n".repeat(60), "Otis picked up Cal."),
   )
-  with_game(() => {
-    expect run_command("--seed {seed}", input: moves).stdout.contains("\n{line}\n")
-  })
+  with_game(() => { expect transcript(seed, moves).contains("\n{line}\n") })
 }
 
 test "you can let your last rider off and leave a guest, or open for them as before"
@@ -153,14 +154,12 @@ test "you can let your last rider off and leave a guest, or open for them as bef
     (5, "od\n\nou\n", "ou let off only, w wait):\n\nYou delivered Fay (+$3).\nVera picked up Liv."),
     (38, "od\n\no\n", "od let off only, w wait):\n\nYou delivered Bo (+$15).\nYou snatched Pia"),
   )
-  with_game(() => {
-    expect run_command("--seed {seed}", input: moves).stdout.contains("(o open, {answer}")
-  })
+  with_game(() => { expect transcript(seed, moves).contains("(o open, {answer}") })
 }
 
 test "a score of $100 leaves the score line in its columns" with scenarios {
   with_game(() => {
-    output = run_command("--seed 12", input: "w\n".repeat(60)).stdout
+    output = transcript(12, "w\n".repeat(60))
     expect output.lines().last_where(line => line.ends_with("Waiting"))
       == "    You $0     Otis $101  Vera $84   Waiting"
   })
@@ -175,9 +174,7 @@ test "an average wait of an exact half rounds up" with scenarios {
     Left waiting: Max (waited 12).
     Vera wins.
     """
-  with_game(() => {
-    expect run_command("--seed 18", input: "q\n").stdout.ends_with("\n{results}\n")
-  })
+  with_game(() => { expect transcript(18, "q\n").ends_with("\n{results}\n") })
 }
 
 // With seed 1, Ida and Ned are waiting on turn 1, and Jo is yet to arrive.
@@ -193,7 +190,7 @@ test "a promise and its refusals are each answered with the prompt again, on the
   ]
   prompt = "\nYour move (u up, d down, w wait):\n"
   with_game(() => {
-    output = transcript("p\np Jo\np Bob\nPROMISE ida\np Ned\np Bob\n")
+    output = transcript(1, "p\np Jo\np Bob\nPROMISE ida\np Ned\np Bob\n")
     expect output.contains("|{prompt}{answers.join(prompt)}{prompt}You clock off.")
     expect output.count("\nTurn ") == 1
     expect output.contains("\nYou         $0    $8    -$8       0")
@@ -231,8 +228,8 @@ test "a trip prints what its moves would, and asks again only when it arrives" w
   floor = each(1, 2, 3, 5, 6, 7, 8)
   moves = if floor > 4 { "u\n".repeat(floor - 4) } else { "d\n".repeat(4 - floor) }
   with_game(() => {
-    output = transcript("{floor}\n")
-    expect without_prompts(output) == without_prompts(transcript(moves))
+    output = transcript(1, "{floor}\n")
+    expect without_prompts(output) == without_prompts(transcript(1, moves))
     expect output.count("\nYour move") == 2 and output.contains("w wait):\nYou clock off.")
   })
 }
@@ -255,8 +252,8 @@ test "your own floor uses no turn, even if a rider wants to get off there" with 
   )
   with_game(() => {
     answer = "You're already on floor {floor}.\n{prompt}\n"
-    expect transcript("{moves}{floor}\n")
-      == transcript(moves).replace("You clock off.", "{answer}You clock off.")
+    expect transcript(1, "{moves}{floor}\n")
+      == transcript(1, moves).replace("You clock off.", "{answer}You clock off.")
   })
 }
 
@@ -265,18 +262,18 @@ test "a trip that would reverse on a rider or leave their floor is refused, and 
     with scenarios {
   (moves, floor, move) = each(("u\no\n", 1, "d"), ("u\no\nu\n", 8, "u"), ("u\no\nu\n", 1, "d"))
   with_game(() => {
-    expect transcript("{moves}{floor}\no\nw\n") == transcript("{moves}{move}\no\nw\n")
+    expect transcript(1, "{moves}{floor}\no\nw\n") == transcript(1, "{moves}{move}\no\nw\n")
   })
 }
 
 // With seed 2, Eli and Nia board on 6, and want 4 and 1.
 test "a trip ends at a rider's floor, and doesn't start again once they're off" with scenarios {
   with_game(() => {
-    output = run_command("--seed 2", input: "6\nod\n1\no\nw\n").stdout
+    output = transcript(2, "6\nod\n1\no\nw\n")
     stopped = "|\nA rider wants this floor, so you have to open first.\nYour move (o open, w wait):"
     expect output.contains("{stopped}\n\nYou delivered Eli (+$7).\n")
     expect output.replace(stopped, "|\nYour move (o open, w wait):")
-      == run_command("--seed 2", input: "6\nod\n4\no\nw\n").stdout
+      == transcript(2, "6\nod\n4\no\nw\n")
   })
 }
 
@@ -284,8 +281,8 @@ test "the bell ends a trip, even one that a rider was about to stop" with scenar
   (moves, waits, floor, move) = each(("", 58, 8, "u\nu\n"), ("u\no\n", 57, 8, "u\n"))
   start = moves + "w\n".repeat(waits)
   with_game(() => {
-    output = transcript("{start}{floor}\n")
-    expect without_prompts(output) == without_prompts(transcript(start + move))
+    output = transcript(1, "{start}{floor}\n")
+    expect without_prompts(output) == without_prompts(transcript(1, start + move))
     expect output.contains("\nThe bell rings!") and not output.contains("clock off")
   })
 }
@@ -321,7 +318,7 @@ test "the program plays the seed's guests and the typed moves, and shows every t
   }
 
   with_game(() => {
-    expect run_command("--seed={seed}", input: input).stdout
+    expect output_of("--seed={seed}", input)
       == "Glass Elevator Rivals, seed {seed}\n{commands.help}\n{expected}\n{report.write(shift.atrium)}\n"
   })
 }
@@ -337,7 +334,7 @@ test "on any turn, quitting or the end of the input winds your car down from the
 
   while not shift.is_over() { shift.carry_on() }
   with_game(() => {
-    output = run_command("--seed {seed}", input: input + each("q\n", "")).stdout
+    output = transcript(seed, input + each("q\n", ""))
     expect output.ends_with("the rivals work on.\n\n{report.write(shift.atrium)}\n")
   })
 }
@@ -378,7 +375,7 @@ test "a seed and its moves give the shift that was recorded" with scenarios {
   (seed, results) = each(recorded_shifts)
   with_game(() => {
     moves = "u\no\n\n\nd\nd\nod\n\n".repeat(40)
-    expect run_command("--seed {seed}", input: moves).stdout.contains(results)
+    expect transcript(seed, moves).contains(results)
   })
 }
 
@@ -477,9 +474,7 @@ const shifts_cut_short: List<(Int, Text, Text)> = [
 test "the rivals finish a shift that's cut short, with the guests whom your car leaves"
     with scenarios {
   (seed, moves, results) = each(shifts_cut_short)
-  with_game(() => {
-    expect run_command("--seed {seed}", input: moves).stdout.ends_with("\n{results}\n")
-  })
+  with_game(() => { expect transcript(seed, moves).ends_with("\n{results}\n") })
 }
 
 // Each shift has the lines that tell of a promise or mark its guest, and then its results.
@@ -626,7 +621,7 @@ test "promises are kept, broken by quitting and broken by the bell, as the owner
     with scenarios {
   (seed, moves, told, results) = each(shifts_with_promises)
   with_game(() => {
-    output = run_command("--seed {seed}", input: moves).stdout.replace(commands.help, "")
+    output = transcript(seed, moves).replace(commands.help, "")
     expect output.lines().filter(line => line.contains("romise") or line.has('*')) == told.lines()
     expect output.ends_with("\n{results}\n")
   })
@@ -758,7 +753,7 @@ test "trips go where they're sent, until they arrive or the shift ends, as the o
     with scenarios {
   (seed, moves, seen, results) = each(shifts_with_trips)
   with_game(() => {
-    output = run_command("--seed {seed}", input: moves).stdout
+    output = transcript(seed, moves)
     expect floors_and_prompts(output) == seen
     expect output.ends_with("\n{results}\n")
   })
@@ -838,7 +833,7 @@ test "Enter opens where a trip has just ended, and not later, as the owner recor
     with scenarios {
   (seed, moves, told, results) = each(shifts_with_enter)
   with_game(() => {
-    output = run_command("--seed {seed}", input: moves).stdout
+    output = transcript(seed, moves)
     expect your_news(output) == told
     expect output.ends_with("\n{results}\n")
   })
@@ -862,7 +857,7 @@ test "Enter leaves a guest who's going away from the one you've promised, as the
     Vera wins.
     """
   with_game(() => {
-    output = run_command("--seed 277", input: "o\np Ida\n\n\n\n\n\n\nq\n").stdout
+    output = transcript(277, "o\np Ida\n\n\n\n\n\n\nq\n")
     expect your_news(output) == told and output.ends_with("\n{results}\n")
   })
 }
@@ -921,7 +916,7 @@ test "quitting or the end of the input says what the broken promise cost, as the
     with scenarios {
   (seed, moves, ending) = each(shifts_given_up)
   with_game(() => {
-    expect run_command("--seed {seed}", input: moves + each("q\n", "")).stdout.ends_with(
+    expect transcript(seed, moves + each("q\n", "")).ends_with(
       "\nYou clock off. Your car finishes its stops, and the rivals work on.\n{ending}\n"
     )
   })
@@ -998,9 +993,9 @@ test "in random play, a trip plays the turns that u or d would, and Enter opens 
     var cut_short = 0, opened_on_arrival = 0
     for seed in 0..24 {
       input = random_trips(seed)
-      output = run_command("--seed {seed}", input: input.with_floors).stdout
+      output = transcript(seed, input.with_floors)
       expect without_prompts(output).lines().filter(line => not line.contains("already on floor"))
-        == without_prompts(run_command("--seed {seed}", input: input.spelled_out).stdout).lines()
+        == without_prompts(transcript(seed, input.spelled_out)).lines()
       expect output.count("\nYour move") == input.prompts
       cut_short += input.cut_short
       opened_on_arrival += input.opened_on_arrival
@@ -1041,7 +1036,7 @@ test "however random play ends, each promise's end is told once, and their costs
       var input = ""
       for line in random_trips(seed).with_floors.lines() {
         input.add("{line}\n")
-        output = run_command("--seed {seed}", input: input).stdout
+        output = transcript(seed, input)
         for end in promise_ends(output) {
           if end.contains(" kept, ") {
             kept += 1
