@@ -137,6 +137,18 @@ test "at the end of a trip, Enter does what a bare open does if the prompt offer
   expect prompt(atrium).contains(" open") == (parse("o", atrium) == :play(action))
 }
 
+test "while a promise stands, Enter at the end of a trip doesn't open for another guest" {
+  waiting = [guest("Cy", 5, 8), guest("Eli", 2, 8)]
+  (start, action) = each(
+    (arriving([guest("Ada", 4, 8)], waiting), Action.move(:up)),
+    (scene([5, 1, 8], waiting), Action.move(:down)),
+  )
+  var atrium = copy start
+  _ = atrium.make_promise("Eli")
+  expect prompt(atrium).contains("o open")
+  expect parse("", atrium, has_arrived: true) == :play(action)
+}
+
 test "the prompt offers to let off only, as the last riders get off beside a one-way queue" {
   (from, here, to, keys) = each(
     (4, 5, 2, "ou"),

@@ -95,7 +95,7 @@ test "each turn is shown before the next line is read" with scenarios {
 test "a seed has to be a number" with scenarios {
   with_game(() => {
     result = run_command("--seed many")
-    expect result.exit_code == 2 and result.stdout == ""
+    expect result.exit_code == 2 and result.stdout == "" and result.stderr.contains("integer")
   })
 }
 
@@ -156,6 +156,7 @@ test "the news names a car that was coming, and none that drove away or had no t
     (51, "o\nd\nod\n", "Otis snatched Bo from under your nose!"),
     (127, "u\nod\n", "You snatched Gus from Vera!"),
     (40, "w\n".repeat(60), "Otis picked up Cal."),
+    (20268, "5\n" + "w\n".repeat(59), "Otis snatched Raj, Gus, Bo from Vera!"),
   )
   with_game(() => { expect transcript(seed, moves).contains("\n{line}\n") })
 }
@@ -194,6 +195,15 @@ test "a promise and its refusals are each answered with the prompt again, on the
     expect output.contains("|{prompt}{answers.join(prompt)}{prompt}You clock off.")
     expect output.count("\nTurn ") == 1
     expect output.contains("\nYou         $0    $8    -$8       0")
+  })
+}
+
+// With seed 1542, Otis sets out from floor 1 with Ivo in his plans.
+test "a rival turns back on hearing of a promise" with scenarios {
+  with_game(() => {
+    output = transcript(1542, "p Ivo\nw\nw\n")
+    otis = output.lines().filter(line => line.slice(13, 16) == "| [")
+    expect otis.map(line => "{line[..1]}") == ["1", "2", "1"]
   })
 }
 

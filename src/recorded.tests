@@ -39,6 +39,22 @@ fn your_news(output: Str) -> Text {
 // Every recorded shift goes in this table, in order of seed.
 const recordings: List<Recording> = [
   Recording {
+    about: "A seed may be negative, and commands may be spelled out in any case",
+    seed: -7,
+    moves: "DOWN\ndown\nd\nd\n?\nOpen Up\nup\nwait\nquit\n",
+    route: "4?3?2?1???1?2?2?",
+    news: """
+      The shaft ends here.
+      """,
+    ending: """
+      Otis       $85    $0    $85      21           7.0            30
+      Vera       $62    $0    $62      13           4.3            31
+      You         $0    $0     $0       0             -             -
+      Left waiting: Ned (waited 10), Liv (waited 7).
+      Otis wins.
+      """,
+  },
+  Recording {
     about: "A rival takes the guest behind a promised one",
     seed: 0,
     moves: "p Lev\n\n",
@@ -189,6 +205,40 @@ const recordings: List<Recording> = [
       """,
   },
   Recording {
+    about: "The bell ends a trip as it comes to a rider's floor",
+    seed: 1,
+    moves: "u\no\n" + "w\n".repeat(57) + "8\n",
+    route: "4?" + "5?".repeat(59) + "666",
+    news: """
+      You picked up Lev.
+      You delivered Lev (+$4).
+      """,
+    ending: """
+      Vera       $86    $0    $86      16           4.9            10
+      Otis       $83    $0    $83      18           5.8            18
+      You         $4    $0     $4       1           1.0             1
+      Left waiting: Pia (waited 4).
+      Vera wins.
+      """,
+  },
+  Recording {
+    about: "A promise that can't be kept is accepted, and the bell breaks it",
+    seed: 1,
+    moves: "w\n".repeat(59) + "p Pia\n\n",
+    route: "4?".repeat(60) + "?33",
+    news: """
+      You promise to fetch Pia.
+      Promise to Pia broken, for $3.
+      """,
+    ending: """
+      Otis       $94    $0    $94      17           6.3            19
+      Vera       $74    $0    $74      18           4.3            12
+      You         $0    $3    -$3       0             -             -
+      Left waiting: Pia (waited 4).
+      Otis wins.
+      """,
+  },
+  Recording {
     about: "Trips take two riders to their floors",
     seed: 2,
     moves: "6\nod\n4\n\n1\n\n",
@@ -210,6 +260,25 @@ const recordings: List<Recording> = [
       Vera       $71    $0    $71      17           4.1            14
       You         $4    $0     $4       1           5.0             5
       Left waiting: Tia (waited 9), Liv (waited 6), Pia (waited 5).
+      Otis wins.
+      """,
+  },
+  Recording {
+    about: "A trip that a rider has stopped is refused again, and Enter lets them off",
+    seed: 2,
+    moves: "6\nod\n1\n1\n\nw\n",
+    route: "4?56?6?54??4?4?",
+    news: """
+      You snatched Nia, Eli from Vera!
+      A rider wants this floor, so you have to open first.
+      A rider wants this floor, so you have to open first.
+      You delivered Eli (+$7).
+      """,
+    ending: """
+      Otis       $78    $0    $78      18           2.9             9
+      Vera       $74    $0    $74      14           5.3            18
+      You        $13    $0    $13       2           2.0             2
+      Left waiting: Tia (waited 9), Pia (waited 5).
       Otis wins.
       """,
   },
@@ -341,6 +410,27 @@ const recordings: List<Recording> = [
       Vera      $107    $0   $107      20           5.4            14
       Otis       $93    $0    $93      12           2.4             8
       You        $10    $0    $10       2           1.5             3
+      Left waiting: Ivo (waited 14), Gus (waited 4).
+      Vera wins.
+      """,
+  },
+  Recording {
+    about: "While a promise stands, Enter at the end of a trip drives a rider past a guest",
+    seed: 36,
+    moves: "o\np Mei\n2\n\n",
+    route: "4?4??32?1?",
+    news: """
+      You picked up Bo.
+      You promise to fetch Mei.
+      5 |    :     |    :     |          | Mei v3 $15*
+      5 |    :     |    :     |          | Mei v3 $14*
+      5 |    :     |    :     |          | Mei v3 $14*
+      Promise to Mei broken, for $18.
+      """,
+    ending: """
+      Vera      $102    $0   $102      19           4.2            10
+      Otis      $101    $0   $101      14           6.4            35
+      You         $7   $18   -$11       1           0.0             0
       Left waiting: Ivo (waited 14), Gus (waited 4).
       Vera wins.
       """,
@@ -605,6 +695,36 @@ const recordings: List<Recording> = [
       You        $20    $5    $15       2           0.0             0
       Left waiting: Ada (waited 6), Xin (waited 4).
       Vera wins.
+      """,
+  },
+  Recording {
+    about: "A rival turns back on hearing of a promise",
+    seed: 1542,
+    moves: "p Ivo\nw\nw\n",
+    news: """
+      You promise to fetch Ivo.
+      8 |    :     |    :     | [  ....] | Ivo v1 $3*
+      8 |    :     |    :     |    :     | Ivo v1 $3*
+      Promise to Ivo broken, for $6.
+      """,
+    ending: """
+      Vera       $74    $0    $74      19           4.9            13
+      Otis       $61    $0    $61      15           5.9            18
+      You         $0    $6    -$6       0             -             -
+      Left waiting: Cy (waited 12), Max (waited 12).
+      Vera wins.
+      """,
+  },
+  Recording {
+    about: "A rival opens on turn 60 for guests whom the other gets",
+    seed: 20268,
+    moves: "5\n" + "w\n".repeat(59),
+    ending: """
+      Otis       $78    $0    $78      17           6.9            29
+      Vera       $75    $0    $75      14           4.8            15
+      You         $0    $0     $0       0             -             -
+      Left waiting: Xin (waited 16), Max (waited 10), Ned (waited 9), Cal (waited 9), Gia (waited 6).
+      Otis wins.
       """,
   },
 ]
