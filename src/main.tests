@@ -1,5 +1,4 @@
 // These tests run the real main on a simulated machine.
-import random
 import server/scenarios { becomes_true, run_command, start_command }
 import ./atrium { Action }
 import ./rivals
@@ -230,7 +229,7 @@ test "the help explains trips, after up and down" {
   ]
 }
 
-fn without_prompts(output: Str) -> Text {
+pub fn without_prompts(output: Str) -> Text {
   output.lines().filter(line => not line.starts_with("Your move")).join("\n")
 }
 
@@ -297,7 +296,7 @@ test "the bell ends a trip, even one that a rider was about to stop" with scenar
   })
 }
 
-table typed(action: Action) -> Str {
+pub table typed(action: Action) -> Str {
   :move(:up)   => "u"
   :move(:down) => "d"
   :open(:up)   => "ou"
@@ -346,137 +345,5 @@ test "on any turn, quitting or the end of the input winds your car down from the
   with_game(() => {
     output = transcript(seed, input + each("q\n", ""))
     expect output.ends_with("the rivals work on.\n\n{report.write(shift.atrium)}\n")
-  })
-}
-
-// The same shift, typed with floors and Enter, and with each of those spelled out as plain moves.
-type TwoWays {
-  with_floors: Text = "",
-  spelled_out: Text = "",
-  prompts: Int = 0,
-  cut_short: Int = 0,
-  opened_on_arrival: Int = 0,
-}
-
-// Plays at random, and judges for itself where a rider stops a trip, and where Enter opens at the
-// end of one.
-fn random_trips(seed: Int) -> TwoWays {
-  var shift = Shift.new(guests.stream(seed)), rng = random.new(seed), input = TwoWays {}
-  var arrived_on: Int? = none  // This is the turn that began with a trip at its floor.
-  while shift.atrium.turn <= 60 and not shift.is_over() {
-    input.prompts += 1
-    newest = shift.atrium.fares.last_where(fare => fare.status is :waiting)
-    if rng.below(3) > 0 {
-      anyone = shift.atrium.fares[rng.below(shift.atrium.fares.size)].guest.name
-      name = if rng.below(4) == 0 { anyone } else { newest?.guest.name else anyone }
-      line = ["p {name}", "", "", "", "", "o", "u", "d", "w", "h", "x"][rng.below(11)]
-      opens = line == ""
-        and arrived_on == shift.atrium.turn
-        and shift.atrium.promise is none
-        and commands.prompt(shift.atrium).contains(" open")
-      if opens { input.opened_on_arrival += 1 }
-
-      input.with_floors.add("{line}\n")
-      command = commands.parse(if opens { "o" } else { line }, shift.atrium)
-      if command is some(:play(action)) {
-        input.spelled_out.add("{if line == "" { typed(action) } else { line }}\n")
-        shift.play(action) catch _ {}
-      } else {
-        input.spelled_out.add("{line}\n")
-        if command is some(:promise(_)) {
-          _ = shift.make_promise(name) catch _ {}
-        }
-      }
-
-      continue
-    }
-
-    // An empty car goes for the newest guest, so that plenty of trips have riders.
-    wanted = if shift.atrium.load(:you) == 0 { newest?.guest.from } else { none }
-    floor = wanted else rng.between(1, 8)
-    input.with_floors.add("{floor}\n")
-    start = shift.atrium.turn
-    while shift.atrium.floor(:you) != floor and shift.atrium.turn <= 60 and not shift.is_over() {
-      here = shift.atrium.floor(:you)
-      action = Action.move(if floor > here { :up } else { :down })
-      input.spelled_out.add("{typed(action)}\n")
-      stops = shift.atrium.fares.filter(fare => fare.rides(:you)).map(fare => fare.guest.to)
-      if stops.any(stop => (stop - here) * (floor - here) <= 0) {
-        if shift.atrium.turn > start { input.cut_short += 1 }
-        break
-      }
-
-      shift.play(action)
-      if shift.atrium.floor(:you) == floor { arrived_on = shift.atrium.turn }
-    }
-  }
-
-  input
-}
-
-test "in random play, a trip plays the turns that u or d would, and Enter opens where one arrives"
-    with scenarios {
-  with_game(() => {
-    var cut_short = 0, opened_on_arrival = 0
-    for seed in 0..24 {
-      input = random_trips(seed)
-      output = transcript(seed, input.with_floors)
-      expect without_prompts(output).lines().filter(line => not line.contains("already on floor"))
-        == without_prompts(transcript(seed, input.spelled_out)).lines()
-      expect output.count("\nYour move") == input.prompts
-      cut_short += input.cut_short
-      opened_on_arrival += input.opened_on_arrival
-    }
-
-    expect cut_short >= 5 and opened_on_arrival >= 20
-  })
-}
-
-// Checks from the output alone that each promise is followed by one line about its end, and that
-// their costs add up to your fees in the report. Returns those lines.
-fn promise_ends(output: Str) -> List<Text> {
-  var ends = List<Text>(), standing: Text? = none, total = 0
-  for line in output.lines() {
-    if line.strip_prefix("You promise to fetch ") is some(name) {
-      expect standing is none
-      standing = copy name.trim_suffix(".")
-    } else if line.words().list() is ["Promise", "to", name, "kept," | "broken,", "for", cost] {
-      expect standing == some(copy name)
-      standing = none
-      total += cost.trim_prefix("$").trim_suffix(".").to_int() else panic("not an amount")
-      ends.push(copy line)
-    }
-  }
-
-  row = output.lines().last_where(line => line.starts_with("You  ")) else panic("no report")
-  expect standing is none and row.words().get(2) == "${total}"
-  ends
-}
-
-// The input ends after each line in turn, so it also does just after a promise is made or kept.
-test "however random play ends, each promise's end is told once, and their costs are your fees"
-    with scenarios {
-  set_time_limit(120s)
-  with_game(() => {
-    var kept = 0, given_up = 0, too_late = 0
-    for seed in 0..3 {
-      var input = ""
-      for line in random_trips(seed).with_floors.lines() {
-        input.add("{line}\n")
-        output = transcript(seed, input)
-        for end in promise_ends(output) {
-          if end.contains(" kept, ") {
-            kept += 1
-          } else if output.contains("the rivals work on.\n{end}\n") {
-            given_up += 1
-          } else {
-            expect output.contains("\nThe bell rings!")
-            too_late += 1
-          }
-        }
-      }
-    }
-
-    expect kept > 0 and given_up > 0 and too_late > 0
   })
 }
