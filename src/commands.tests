@@ -35,6 +35,29 @@ test "a promise needs a name, which is all the rest of the line" {
   expect parse("u p", atrium) == :play(:move(:up))
 }
 
+test "the help opens with what decides the winner" {
+  expect help.lines()[0]
+    == "Beat Otis and Vera on tips less fees. All three cars act at once, each turn."
+}
+
+test "the help explains promises, after waiting" {
+  expect help.contains(
+    [
+      "  w        wait",
+      "  p NAME   promise a guest (*), who then boards only your car. It costs",
+      "           $1 a turn, and their tip too if you never come.",
+      "  Enter ",
+    ].join("\n")
+  )
+}
+
+test "the help explains trips, after up and down" {
+  expect help.lines()[1..3] == [
+    "  u, d     go up or down a floor",
+    "  1 to 8   go to that floor, a floor a turn, with the doors shut",
+  ]
+}
+
 test "a bare open follows the riders, or else the first guest in the queue" {
   var atrium = scene([4, 1, 8], [guest("Ada", 4, 1), guest("Bo", 4, 8)])
   expect parse("o", atrium) == :play(:open(:down))
