@@ -495,7 +495,7 @@ spec fn is_served(
 }
 
 // Says whether the guests who boarded did so in order of arrival, and filled the cars that opened
-// for them in order of first pick, going by the loads and tips in `before`. A promised guest
+// for them in order of first pick, going by the loads and scores in `before`. A promised guest
 // comes first for your car, and holds up nobody for a rival's.
 pub spec fn Atrium.boards_in_order(self, before: Atrium, actions: [Action; 3]) -> Bool {
   @fares.size == before.fares.size and every j, was in before.fares {

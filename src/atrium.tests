@@ -94,7 +94,7 @@ test "the emptier car has first pick" {
   expect riders(atrium, :you) == "Ada" and riders(atrium, :otis) == "Bo"
 }
 
-test "of two equally full cars, the one that has earned less has first pick" {
+test "of two equally full cars, the one with the lower score has first pick" {
   var atrium = scene([1, 8, 2], [guest("Ada", 1, 2), guest("Bo", 2, 5)])
   drive(edit atrium, :you, [:open(:up), :move(:up), :open(:down)])
   atrium.play_turn([:open(:up), :wait, :open(:up)])
@@ -112,7 +112,7 @@ test "all three cars make their moves, on every turn" {
   }
 }
 
-test "the emptier car has first pick even if it has earned more" {
+test "the emptier car has first pick even if it has the higher score" {
   var atrium = scene([1, 1, 8], [guest("Ada", 1, 2), guest("Bo", 2, 5)])
   drive(edit atrium, :otis, [:open(:up), :move(:up), :open(:down)])
   atrium.admit(guest("Cy", 1, 5))

@@ -93,7 +93,7 @@ fn arriving(riders: [Guest], waiting: [Guest]) -> Atrium {
   atrium
 }
 
-test "Enter takes your empty car toward a promised guest, and a bare open is as it was" {
+test "Enter takes your empty car toward a promised guest, and a bare open ignores them" {
   (floor, direction) = each((1, Direction.down), (8, Direction.up))
   var atrium = scene([4, 1, 8], [guest("Ada", 4, 2), guest("Bo", floor, 5)])
   _ = atrium.make_promise("Bo")

@@ -51,7 +51,7 @@ pub fn stream(seed: Int) -> List<Guest> uses nothing {
     invariant guests.count(guest => guest.arrives == 1) == min(position, 4)
 
     arrives = if position < early_guests { 1 } else { rng.between(2, last_arrival) }
-    (from, to) = draw_trip(edit rng)
+    (from, to) = draw_journey(edit rng)
     guests.push(Guest { name, arrives, from, to, offer: draw_offer(edit rng) })
   }
 
@@ -59,8 +59,8 @@ pub fn stream(seed: Int) -> List<Guest> uses nothing {
   guests
 }
 
-// Half of all trips start or end in the lobby, and the others are between upper floors.
-fn draw_trip(edit rng: random.Rng) -> (Floor, Floor) {
+// Half of all journeys start or end in the lobby, and the others are between upper floors.
+fn draw_journey(edit rng: random.Rng) -> (Floor, Floor) {
   claim result.0 != result.1
 
   upper = rng.between(lobby + 1, top_floor)
@@ -74,8 +74,8 @@ fn draw_trip(edit rng: random.Rng) -> (Floor, Floor) {
   }
 }
 
-// An offer has nothing to do with the length of the trip, which is what makes some fares awkward.
-// One guest in six is a big tipper, who's worth a race.
+// An offer has nothing to do with the length of the journey, which is what makes some fares
+// awkward. One guest in six is a big tipper, who's worth a race.
 fn draw_offer(edit rng: random.Rng) -> Tip {
   claim is_usual_offer(result)
 

@@ -19,13 +19,13 @@ test "the seed decides the stream" {
   expect stream(7) != stream(8)
 }
 
-test "every trip between two floors turns up" {
-  var trips = Set<(Int, Int)>()
+test "every journey between two floors turns up" {
+  var journeys = Set<(Int, Int)>()
   for seed in 0..50 {
-    for guest in stream(seed) { _ = trips.add((guest.from, guest.to)) }
+    for guest in stream(seed) { _ = journeys.add((guest.from, guest.to)) }
   }
 
-  expect trips.size == 8 * 7
+  expect journeys.size == 8 * 7
 }
 
 // These are 18,000 guests. The seeds are fixed, so the shares below are the same on every run.
@@ -37,7 +37,7 @@ fn is_about(count: Int, share: F64, total: Int) -> Bool {
   (F64(count) - expected).abs() <= 4.0 * (expected * (1.0 - share)).sqrt()
 }
 
-test "one guest in six offers $11 to $15, and the others $2 to $7, however long the trip" {
+test "one guest in six offers $11 to $15, and the others $2 to $7, however long the journey" {
   guests = many_guests()
   for is_long in [false, true] {
     group = guests.filter(guest => ((guest.to - guest.from).abs() >= 4) == is_long)
@@ -55,7 +55,7 @@ test "one guest in six offers $11 to $15, and the others $2 to $7, however long 
   }
 }
 
-test "half of all trips start or end on floor 1" {
+test "half of all journeys start or end on floor 1" {
   guests = many_guests()
   expect is_about(guests.count(guest => guest.from == 1), 0.25, guests.size)
   expect is_about(guests.count(guest => guest.to == 1), 0.25, guests.size)

@@ -48,7 +48,7 @@ fn play(seed: Int) {
   }
 
   // Your car winds down only after the bell or after you quit, and nobody boards it once you have.
-  claim before Shift.carry_on(position) { position.atrium.turn > 60 or take_turn returned :quit }
+  claim before Shift.wind_down(position) { position.atrium.turn > 60 or take_turn returned :quit }
   claim before report.write(atrium) {
     every take_turn(left) returned outcome {
       if outcome is :quit { atrium.has_same_guests(left.atrium, :you) }
@@ -102,7 +102,7 @@ fn play(seed: Int) {
 
     before = copy shift.atrium
     if not shift.atrium.is_boarding() {
-      shift.carry_on()
+      shift.wind_down()
     } else if trip is some(destination) {
       if not travel(edit shift, destination) {
         trip = none
@@ -157,7 +157,7 @@ fn finish(edit shift: Shift) {
     invariant identical(shift, old shift) or shift.atrium.has_given_up((old shift).atrium)
     decreases shift.turns_left()
 
-    shift.carry_on()
+    shift.wind_down()
   }
 
   proof riders_pay_up((old shift).atrium, shift.atrium, :you)

@@ -111,8 +111,7 @@ test "the player can pick a guest up, deliver them and be paid" with scenarios {
   })
 }
 
-test "you can let your last rider off and leave a guest, or open for them as before"
-    with scenarios {
+test "you can let your last rider off and leave a guest, or open and take them on" with scenarios {
   (seed, moves, answer) = each(
     (5, "od\n\nou\n", "ou let off only, w wait):\n\nYou delivered Fay (+$3).\nVera picked up Liv."),
     (38, "od\n\no\n", "od let off only, w wait):\n\nYou delivered Bo (+$15).\nYou snatched Pia"),
@@ -225,7 +224,7 @@ test "on any turn, quitting or the end of the input winds your car down from the
     shift.play(action)
   }
 
-  while not shift.is_over() { shift.carry_on() }
+  while not shift.is_over() { shift.wind_down() }
   with_game(() => {
     output = transcript(seed, input + each("q\n", ""))
     expect output.ends_with("the rivals work on.\n\n{report.write(shift.atrium)}\n")

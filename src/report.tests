@@ -28,7 +28,7 @@ test "an average is written to the nearest tenth, with halves rounded up" {
   }
 }
 
-test "the most tips win, and equal tips tie" {
+test "the highest score wins, and equal scores tie" {
   var atrium = scene([1, 8, 4], [guest("Ada", 1, 2, offer: 5), guest("Bo", 8, 7, offer: 6)])
   drive(edit atrium, :you, [:open(:up), :move(:up), :open(:up)])
   expect write(atrium).ends_with("\nYou win!")

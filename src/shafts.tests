@@ -1,7 +1,7 @@
 import ./atrium { Action }
 import ./scenes { drive, guest, scene }
 
-test "the picture shows each car's stops, each queue and the tips so far" {
+test "the picture shows each car's stops, each queue and the scores so far" {
   riding = [guest("Ada", 4, 8), guest("Bo", 4, 6), guest("Cy", 8, 7), guest("Dev", 8, 2)]
   crowd = List.filled(4, guest("Fay", 1, 3, offer: 15)) + [guest("Jo", 1, 8, offer: 2)]
   var atrium = scene([4, 1, 8], riding + crowd + [guest("Eli", 5, 1)])

@@ -72,7 +72,7 @@ pub fn Shift.play(edit self, action: Action) {
 
 // Plays one turn in which the player's car only delivers its riders, and takes on nobody. So a
 // promise that stands is broken as that turn ends.
-pub fn Shift.carry_on(edit self) {
+pub fn Shift.wind_down(edit self) {
   claim never panics except ["deep recursion", Atrium.end_turn]
   claim @atrium.turn == (old @atrium).turn + 1
   claim @turns_left() <= max((old self).turns_left() - 1, 0)

@@ -39,7 +39,7 @@ test "a shift ends at the bell if nobody reaches the last guest" {
   expect shift.atrium.turn == 61 and shift.atrium.fares[0].status == :waiting
 }
 
-// No rival thinks that Bo's $1 is worth the trip.
+// No rival thinks that Bo's $1 is worth fetching.
 test "a shift goes on until the bell while any of its guests is waiting or yet to arrive" {
   crowd = List.filled(35, guest("Ada", 4, 5, offer: 15))
   var shift = Shift.new(crowd + [Guest { ..guest("Bo", 1, 8, offer: 1), arrives: each(1, 57) }])
@@ -81,7 +81,7 @@ test "the longest shift takes all 11 turns past the bell" {
   for _ in 0..3 { shift.play(:move(:down)) }
   while shift.atrium.turn < 60 { shift.play(:wait) }
   shift.play(:open(:up))
-  while not shift.is_over() { shift.carry_on() }
+  while not shift.is_over() { shift.wind_down() }
   expect shift.atrium.turn == 61 + 11 and shift.atrium.tips(:you) == 4 * 5
 }
 
@@ -94,7 +94,7 @@ test "a car that's winding down leaves guests for the rivals, and stays where it
   ]
   var shift = Shift.new(riding[..] + left)
   shift.play(:open(:up))
-  while not shift.is_over() { shift.carry_on() }
+  while not shift.is_over() { shift.wind_down() }
   expect shift.atrium.tips(:you) == 10 and shift.atrium.floor(:you) == 6
   expect shift.atrium.fares[2..].all(fare => {
     fare.status is :delivered(ride, _) and ride.car != :you
@@ -157,11 +157,11 @@ test "quitting breaks a promise as that turn ends, and its guest is then anybody
   var shift = Shift.new([guest("Ada", 1, 2, offer: 9)])
   _ = shift.make_promise("Ada")
   for _ in 0..turns { shift.play(:wait) }
-  shift.carry_on()
+  shift.wind_down()
   expect shift.atrium.fares[0].status == :waiting and shift.atrium.promise is none
   expect shift.atrium.fees(:you) == fees
 
-  while not shift.is_over() { shift.carry_on() }
+  while not shift.is_over() { shift.wind_down() }
   expect shift.atrium.fares[0].status is :delivered(ride, _) and ride.car != :you
   expect shift.atrium.score(:you) == -fees and shift.atrium.settlements.size == 1
 }
@@ -170,7 +170,7 @@ test "a promise is broken only once if you quit on turn 60" {
   var shift = Shift.new([guest("Ada", 1, 2)])
   _ = shift.make_promise("Ada")
   while shift.atrium.turn < 60 { shift.play(:wait) }
-  while not shift.is_over() { shift.carry_on() }
+  while not shift.is_over() { shift.wind_down() }
   expect shift.atrium.fees(:you) == 60 + 1 and shift.atrium.settlements.size == 1
 }
 
@@ -232,7 +232,7 @@ test "in random play, a promised guest boards no other car, and you pay exactly 
     }
 
     if turn >= last_turn {
-      shift.carry_on()
+      shift.wind_down()
     } else {
       some(:play(action)) =
         commands.parse(["", "", "o", "w"][rng.below(4)], shift.atrium) else panic("not a move")
