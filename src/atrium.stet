@@ -1,6 +1,6 @@
 // The rules of the game, over all that an operator can see through the glass: the three cars, and
 // the guests who have appeared so far.
-part promises
+part money, promises
 
 import ./guests { Direction, Floor, Guest, Turn, lobby, top_floor }
 
@@ -549,118 +549,4 @@ pub proof fn duty_pays_off(before: Atrium, after: Atrium, actions: [Action; 3], 
   prove if before.load(car) > 0 and not before.owes_stop(car) {
     after.floors_ahead(car) < before.floors_ahead(car)
   }
-}
-
-pub fn Atrium.score(self, car: Car) -> Int {
-  claim result == @tips(car) - if car == :you { @fees_charged() } else { 0 }
-
-  @tips(car) - @fees(car)
-}
-
-// A tip is fixed when the guest boards, and paid when they're delivered.
-pub fn Atrium.tips(self, car: Car) -> Int {
-  claim result == @fares.sum(fare => paid_to(car, fare))
-
-  @fares.sum(fare => {
-    if fare.status is :delivered(ride, _) and ride.car == car {
-      fare.guest.tip(ride.boarded)
-    } else {
-      0
-    }
-  })
-}
-
-// Returns what this guest has paid this operator. That's their offer, less $1 for every three turns
-// that they waited, but at least $1.
-pub spec fn paid_to(car: Car, fare: Fare) -> Int {
-  :delivered(ride, _) = fare.status else return 0
-  if ride.car != car { return 0 }
-  max(fare.guest.offer - (ride.boarded - fare.guest.arrives) / 3, 1)
-}
-
-// Returns what the operator's tips will come to once their riders are off, if nobody else boards.
-pub spec fn Atrium.tips_expected(self, car: Car) -> Int {
-  @fares.sum(fare => expected_by(car, fare))
-}
-
-spec fn expected_by(car: Car, fare: Fare) -> Int {
-  ride = ride_in(car, fare) else return 0
-  max(fare.guest.offer - (ride.boarded - fare.guest.arrives) / 3, 1)
-}
-
-// Says whether the guests who have boarded this car are just those who had in `before`.
-pub spec fn Atrium.has_same_guests(self, before: Atrium, car: Car) -> Bool {
-  @fares.size >= before.fares.size and every i, fare in @fares {
-    if i < before.fares.size {
-      fare.guest == before.fares[i].guest and ride_in(car, fare) == ride_in(car, before.fares[i])
-    } else {
-      ride_in(car, fare) is none
-    }
-  }
-}
-
-// Returns the guest's ride if it's in this car, whether or not it's over.
-spec fn ride_in(car: Car, fare: Fare) -> Ride? {
-  match fare.status {
-    :riding(ride) | :delivered(ride, _) if ride.car == car => ride
-    else => none
-  }
-}
-
-// A car that empties without taking anybody on is paid all that it expected.
-pub proof fn riders_pay_up(before: Atrium, after: Atrium, car: Car) {
-  require after.has_same_guests(before, car) and after.load(car) == 0
-  claim after.tips(car) == before.tips_expected(car)
-
-  expected_between(before.fares, after.fares, car, after.fares.size)
-}
-
-proof fn expected_between(was: [Fare], now: [Fare], car: Car, size: Int) {
-  require 0 <= size <= now.size
-  require every i, fare in now {
-    paid_to(car, fare) == if i < was.size { expected_by(car, was[i]) } else { 0 }
-  }
-
-  claim now[..size].sum(fare => paid_to(car, fare))
-    == was[..min(size, was.size)].sum(fare => expected_by(car, fare))
-
-  if size > 0 { expected_between(was, now, car, size - 1) }
-}
-
-// The three operators together get at least $1 for each delivery, and never more than the delivered
-// guests first offered.
-pub proof fn no_tip_is_paid_twice(atrium: Atrium) {
-  spec total = atrium.tips(:you) + atrium.tips(:otis) + atrium.tips(:vera)
-  claim total >= atrium.fares.count(fare => fare.status is :delivered(_, _))
-  claim total
-    <= atrium.fares.sum(fare => if fare.status is :delivered(_, _) { fare.guest.offer } else { 0 })
-}
-
-// No change takes a tip away, and all that an operator gains by it comes from their own riders.
-pub proof fn tips_come_only_from_riders(before: Atrium, after: Atrium, car: Car) {
-  require after.follows(before)
-  claim after.tips(car) >= before.tips(car)
-  claim after.tips(car)
-    == before.tips(car) + range_list(0, before.fares.size).sum(i => {
-      if before.fares[i].rides(car) { paid_to(car, after.fares[i]) } else { 0 }
-    })
-
-  // Without these steps the proof only just passes, and a harmless edit can lose it.
-  spec size = before.fares.size
-  prove after.tips(car) == after.fares[..size].sum(fare => paid_to(car, fare))
-  paid_between(before.fares, after.fares, car, size)
-}
-
-proof fn paid_between(was: [Fare], now: [Fare], car: Car, size: Int) {
-  require 0 <= size <= was.size <= now.size
-  require every i in 0..was.size {
-    was[i].rides(car) or paid_to(car, now[i]) == paid_to(car, was[i])
-  }
-
-  claim now[..size].sum(fare => paid_to(car, fare))
-    == was[..size].sum(fare => paid_to(car, fare)) + range_list(0, size).sum(i => {
-      if was[i].rides(car) { paid_to(car, now[i]) } else { 0 }
-    })
-
-  if size > 0 { paid_between(was, now, car, size - 1) }
 }

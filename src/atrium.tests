@@ -1,15 +1,5 @@
 import ./scenes { drive, guest, riders, scene }
 
-test "a tip is fixed at boarding, and paid once on delivery" {
-  var atrium = scene([1, 1, 1], [guest("Ada", 1, 3, offer: 9)])
-  drive(edit atrium, :you, [:wait, :wait, :wait, :open(:up), :move(:up), :move(:up)])
-  expect atrium.tips(:you) == 0
-
-  drive(edit atrium, :you, [:open(:up), :open(:up)])
-  expect atrium.fares[0].status == :delivered(Ride { car: :you, boarded: 4 }, 7)
-  expect Car.all.map(car => atrium.tips(car)) == [8, 0, 0]
-}
-
 test "a car can't reverse on a rider, or leave their floor without opening" {
   var atrium = scene([2, 1, 1], [guest("Ada", 2, 3), guest("Bo", 2, 4)])
   drive(edit atrium, :you, [:open(:up)])

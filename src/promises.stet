@@ -1,14 +1,9 @@
-// Your promises to fetch a guest. The rivals never make one.
+// Your promises to fetch a guest. The rivals never make one. What one costs is in money.stet.
 part of atrium
 
 // `place` is the guest's among the fares. The promise is broken if they're still waiting as the
 // turn `due` ends.
 pub data Promise { place: Size, made: Turn, due: Turn }
-
-// How a promise ended, and on which turn. The cost is all of its fees, which at worst are $1 for
-// every turn and the biggest tip.
-pub data Settlement { guest: Guest, turn: Turn, is_kept: Bool, cost: Cost }
-pub type Cost = Int where 1 <= it <= bell + 15
 
 pub type PromiseRefusal = already_promised(Literal) | nobody_waiting
 
@@ -78,64 +73,6 @@ pub fn Atrium.bring_promise_due(edit self) {
   claim @promise == (old @promise).map(promise => Promise { ..promise, due: @turn })
 
   if edit @promise is some(promise) { promise.due = @turn }
-}
-
-// Returns how the promise to this guest ends with this turn, or none if it still stands.
-fn settle(promise: Promise, fare: Fare, turn: Turn) -> Settlement? {
-  proved require promise.made <= turn <= bell and fare.guest.arrives <= turn
-
-  is_kept = fare.status is not :waiting
-  if not is_kept and turn < promise.due { return none }
-  forfeit = if is_kept { 0 } else { fare.guest.tip(turn) }
-  Settlement { guest: fare.guest, turn, is_kept, cost: turn - promise.made + 1 + forfeit }
-}
-
-// Returns what the operator has been charged so far. A turn is charged for as it ends.
-pub fn Atrium.fees(self, car: Car) -> Int {
-  claim result == if car == :you { @fees_charged() } else { 0 }
-
-  if car != :you { return 0 }
-  running = if @promise is some(promise) { @turn - promise.made } else { 0 }
-  @settlements.sum(settlement => Int(settlement.cost)) + running
-}
-
-pub spec fn Atrium.fees_charged(self) -> Int {
-  settled = @settlements.sum(settlement => Int(settlement.cost))
-  if @promise is some(promise) { settled + @turn - promise.made } else { settled }
-}
-
-// Says whether the turn that was played from `before` cost just what it should. That's nothing
-// with no promise, and otherwise $1, and the guest's offer too if it's broken. A promise that ends
-// is recorded once, and one that doesn't stands as it was.
-pub spec fn Atrium.charges_for_turn(self, before: Atrium) -> Bool {
-  charge = @fees_charged() - before.fees_charged()
-  promise = before.promise else return @has_same_promises(before) and charge == 0
-  fare = @fares.get(promise.place) else return false
-  is_kept = fare.rides(:you)
-  if not is_kept and before.turn < promise.due {
-    return fare.status is :waiting and @has_same_promises(before) and charge == 1
-  }
-
-  offer = max(fare.guest.offer - (before.turn - fare.guest.arrives) / 3, 1)
-  ended = @settlements.last() else return false
-  @promise is none
-    and @settlements == before.settlements + [ended]
-    and (ended.guest, ended.turn, ended.is_kept) == (fare.guest, before.turn, is_kept)
-    and ended.cost == before.turn - promise.made + charge
-    and if is_kept { charge == 1 } else { fare.status is :waiting and charge == 1 + offer }
-}
-
-// Says whether any promise that stood in `before` was broken as that turn ended, for $1 and the
-// guest's offer, and nothing else has been charged since.
-pub spec fn Atrium.has_given_up(self, before: Atrium) -> Bool {
-  charge = @fees_charged() - before.fees_charged()
-  promise = before.promise else return @has_same_promises(before)
-  guest = before.fares[promise.place].guest
-  ended = @settlements.last() else return false
-  @promise is none
-    and @settlements == before.settlements + [ended]
-    and (ended.guest, ended.turn, ended.is_kept) == (guest, before.turn, false)
-    and charge == 1 + max(guest.offer - (before.turn - guest.arrives) / 3, 1)
 }
 
 // No rival takes a guest whom you're paying for. If you open for them with a place free once your
