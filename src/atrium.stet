@@ -1,6 +1,6 @@
 // The rules of the game, over all that an operator can see through the glass: the three cars, and
-// the guests who have appeared so far.
-part money, promises
+// the guests who have appeared so far. This file has the position, and what a car may do in it.
+part actions, turns, promises, money
 
 import ./guests { Direction, Floor, Guest, Turn, lobby, top_floor }
 
@@ -182,176 +182,6 @@ pub fn Atrium.admit(edit self, guest: Guest) {
   @fares.push(Fare { guest, status: :waiting })
 }
 
-// This is the only way for a car to move, or for a guest to get on or off.
-pub fn Atrium.act(edit self, car: Car, action: Action) {
-  proved require @allows(car, action)
-  claim @turn == old @turn and @fares.size == (old @fares).size and @has_same_promises(old self)
-
-  claim @floor(car) == (old self).floor(car) + floors_moved(action)
-  claim @has_acted(old self, car, action)
-
-  // Open doors let off everyone who wants this floor, and leave nobody behind while there's room,
-  // except a guest who's promised to another car.
-  claim if action is :open(_) | :unload { not @owes_stop(car) }
-  claim if action is :open(direction) {
-    @turn > 60 or @load(car) == 4 or every i, fare in @fares {
-      not fare.waits_at(@floor(car), direction) or (car != :you and @is_promised(i))
-    }
-  }
-
-  claim if action is :open(_) and (old self).owes_stop(car) {
-    @undelivered() < (old self).undelivered()
-  }
-
-  // One car's action does nothing to another car, or to its riders.
-  claim every other: Car { other == car or @floor(other) == (old self).floor(other) }
-  claim every i in 0..@fares.size {
-    was = (old @fares)[i]
-    @fares[i] == was or was.rides(car) or (was.status is :waiting and @fares[i].rides(car))
-  }
-
-  match action {
-    :move(direction) => @floors[Int(car)] += direction.step
-    :open(direction) => {
-      here = Stop { car, floor: @floor(car), turn: @turn }
-      let_off(edit @fares, here)
-      if @is_boarding() { take_on(edit @fares, here, direction, @promised_place()) }
-    }
-    :unload => let_off(edit @fares, Stop { car, floor: @floor(car), turn: @turn })
-    :wait => {}
-  }
-}
-
-// Says whether this is just what comes of one car's action. Guests get on and off only through open
-// doors, and board in the order of their queue, apart from one who's promised.
-spec fn Atrium.has_acted(self, before: Atrium, car: Car, action: Action) -> Bool {
-  opaque
-  stop = Stop { car, floor: before.floor(car), turn: before.turn }
-  promised = before.promised_place()
-  @fares.size == before.fares.size
-    and @floor(car) == before.floor(car) + floors_moved(action)
-    and (every other: Car {
-      other == car or (@floor(other) == before.floor(other) and @load(other) == before.load(other))
-    })
-    and if action is :open(direction) {
-      (every i, was in before.fares {
-        may_board(after_stop(was, stop), @fares[i], stop, direction)
-      })
-        and keeps_queue(before.fares, @fares, stop, direction, promised)
-        and (before.turn > 60 or @load(car) == 4 or every i, fare in @fares {
-          not fare.waits_at(stop.floor, direction) or (car != :you and promised == i)
-        })
-    } else if action is :unload {
-      every i, was in before.fares { @fares[i] == after_stop(was, stop) }
-    } else {
-      @fares == before.fares
-    }
-}
-
-spec fn floors_moved(action: Action) -> Int {
-  match action {
-    :move(:up) => 1
-    :move(:down) => -1
-    :open(_) | :unload | :wait => 0
-  }
-}
-
-data Stop { car: Car, floor: Floor, turn: Turn }
-
-fn let_off(edit fares: List<Fare>, stop: Stop) {
-  claim fares == (old fares).map(fare => after_stop(fare, stop))
-
-  for edit fare in fares { fare = after_stop(fare, stop) }
-}
-
-fn after_stop(fare: Fare, stop: Stop) -> Fare {
-  if fare.status is :riding(ride) and ride.car == stop.car and fare.guest.to == stop.floor {
-    Fare { ..fare, status: :delivered(ride, stop.turn) }
-  } else {
-    fare
-  }
-}
-
-// The guest at `promised` goes to the front of the queue for your car, and stands aside for a
-// rival's.
-fn take_on(edit fares: List<Fare>, stop: Stop, direction: Direction, promised: Size?) {
-  proved require if promised is some(place) { place < fares.size }
-  claim fares.size == (old fares).size
-  claim every i in 0..fares.size { may_board((old fares)[i], fares[i], stop, direction) }
-  claim every car: Car {
-    load_of(fares, car) <= max(load_of(old fares, car), if car == stop.car { capacity } else { 0 })
-  }
-
-  claim load_of(fares, stop.car) >= capacity or every i, fare in fares {
-    not fare.waits_at(stop.floor, direction) or (stop.car != :you and promised == i)
-  }
-
-  claim keeps_queue(old fares, fares, stop, direction, promised)
-
-  spec before = fares
-  aboard = Status.riding(Ride { car: stop.car, boarded: stop.turn })
-  var room = capacity - fares.count(fare => fare.rides(stop.car))
-  if promised is some(place) and stop.car == :you {
-    if room > 0 and fares[place].waits_at(stop.floor, direction) {
-      fares[place].status = aboard
-      room -= 1
-    }
-  }
-
-  for at in 0..fares.size {
-    invariant every i in 0..fares.size { may_board(before[i], fares[i], stop, direction) }
-    invariant room == capacity - load_of(fares, stop.car)
-    invariant every car: Car {
-      load_of(fares, car) <= max(load_of(before, car), if car == stop.car { capacity } else { 0 })
-    }
-
-    invariant keeps_queue(before, fares, stop, direction, promised)
-    invariant every i in at..fares.size { promised == i or fares[i] == before[i] }
-    invariant room <= 0 or every i in 0..at {
-      promised == i or not fares[i].waits_at(stop.floor, direction)
-    }
-
-    invariant if promised is some(place) and stop.car == :you {
-      room <= 0 or not fares[place].waits_at(stop.floor, direction)
-    }
-
-    if room > 0 and fares[at].waits_at(stop.floor, direction) and promised != at {
-      fares[at].status = aboard
-      room -= 1
-    }
-  }
-}
-
-// Says whether everyone who has left this queue was ahead of everyone who's still in it. A promised
-// guest is at its front for your car, and isn't in it for a rival's.
-spec fn keeps_queue(
-  was: [Fare],
-  now: [Fare],
-  stop: Stop,
-  direction: Direction,
-  promised: Size?,
-) -> Bool {
-  was.size == now.size and every j in 0..now.size {
-    if was[j].waits_at(stop.floor, direction) and now[j] != was[j] {
-      (promised != j or stop.car == :you) and every i in 0..now.size {
-        if is_ahead(i, j, stop.car, promised) { not now[i].waits_at(stop.floor, direction) }
-      }
-    }
-  }
-}
-
-// Says whether the guest at `i` would board this car before the one at `j`.
-spec fn is_ahead(i: Int, j: Int, car: Car, promised: Size?) -> Bool {
-  promised != j and if promised == i { car == :you } else { i < j }
-}
-
-spec fn load_of(fares: [Fare], car: Car) -> Int { fares.count(fare => fare.rides(car)) }
-
-spec fn may_board(was: Fare, now: Fare, stop: Stop, direction: Direction) -> Bool {
-  boarded = Fare { ..was, status: :riding(Ride { car: stop.car, boarded: stop.turn }) }
-  now == was or (was.waits_at(stop.floor, direction) and now == boarded)
-}
-
 // Returns the action that does right by the car's riders and goes after nobody else.
 pub fn Atrium.duty(self, car: Car) -> Action {
   claim @allows(car, result)
@@ -376,177 +206,4 @@ pub fn Atrium.door_direction(self, car: Car) -> Direction {
 
   first = @fares.first_where(fare => fare.status is :waiting and fare.guest.from == @floor(car))
   @heading(car) else first.map(fare => fare.guest.direction()) else :up
-}
-
-// A promise ends with the turn on which its guest boards, or else with the one on which it's due.
-pub fn Atrium.end_turn(edit self) {
-  if @promise is some(promise) {
-    if settle(promise, @fares[promise.place], @turn) is some(settlement) {
-      @settlements.push(settlement)
-      @promise = none
-    }
-  }
-
-  @turn += 1
-}
-
-// Returns the order in which guests choose among cars that open together: the emptiest first, and
-// then the one with the lowest score.
-pub fn Atrium.pick_order(self) -> List<Car> {
-  claim result.size == 3 and every car: Car { result.has(car) }
-  claim @picks_before(result[0], result[1]) and @picks_before(result[1], result[2])
-
-  Car.all.sorted_by(car => (@load(car), @score(car)))
-}
-
-spec fn Atrium.picks_before(self, a: Car, b: Car) -> Bool {
-  if @load(a) != @load(b) { return @load(a) < @load(b) }
-  if @score(a) != @score(b) { return @score(a) < @score(b) }
-  (a, b) is (:you, :otis) | (:you, :vera) | (:otis, :vera)
-}
-
-// Plays a turn in which all three operators act at once.
-pub fn Atrium.play_turn(edit self, actions: [Action; 3]) {
-  proved require every car: Car { @allows(car, actions[Int(car)]) }
-  claim @turn == old @turn + 1 and @fares.size == (old @fares).size
-  claim @carries_out(old self, actions)
-  claim @boards_in_order(old self, actions)
-  claim if (old self).promised_guest_waits() { @charges_for_turn(old self) }
-
-  [first, second, third] = @pick_order() else panic("there are three cars")
-  prove first != second and first != third and second != third
-
-  // Part of the way through, it's as if the cars that have yet to act had chosen to wait.
-  spec start = self
-  spec two_actions = with_wait(actions, third)
-  spec one_action = with_wait(two_actions, second)
-  @act(first, actions[Int(first)])
-  proof one_more_car(start, start, self, one_action, first)
-  prove @allows(second, actions[Int(second)]) and @allows(third, actions[Int(third)])
-  spec after_one = self
-  @act(second, actions[Int(second)])
-  proof one_more_car(start, after_one, self, two_actions, second)
-  spec after_two = self
-  @act(third, actions[Int(third)])
-  proof one_more_car(start, after_two, self, actions, third)
-  @end_turn()
-}
-
-spec fn with_wait(actions: [Action; 3], car: Car) -> [Action; 3] {
-  match car {
-    :you => [:wait, actions[1], actions[2]]
-    :otis => [actions[0], :wait, actions[2]]
-    :vera => [actions[0], actions[1], :wait]
-  }
-}
-
-// A turn's rules are kept when one more car acts, as long as those before it had the earlier pick.
-proof fn one_more_car(start: Atrium, was: Atrium, now: Atrium, actions: [Action; 3], car: Car) {
-  spec earlier = with_wait(actions, car)
-
-  require was.turn == start.turn and was.promise == start.promise
-  require now.has_acted(was, car, actions[Int(car)])
-  require was.carries_out(start, earlier) and was.boards_in_order(start, earlier)
-  require every other: Car {
-    earlier[Int(other)] == :wait or start.picks_before(other, car)
-  }
-
-  claim now.carries_out(start, actions)
-  claim now.boards_in_order(start, actions)
-}
-
-// Says whether every car has done just what its operator chose in the position `before`.
-pub spec fn Atrium.carries_out(self, before: Atrium, actions: [Action; 3]) -> Bool {
-  @fares.size == before.fares.size
-    and (every car: Car {
-      @floor(car) == before.floor(car) + floors_moved(actions[Int(car)])
-    })
-    and every i, was in before.fares {
-      @fares[i].guest == was.guest and is_served(i, was, @fares[i].status, before, actions, self)
-    }
-}
-
-// A rider gets off if their car opens at their floor. A waiting guest boards a car that opens for
-// them, and is left behind only if every such car is full.
-spec fn is_served(
-  place: Int,
-  was: Fare,
-  now: Status,
-  before: Atrium,
-  actions: [Action; 3],
-  after: Atrium,
-) -> Bool {
-  match was.status {
-    :waiting => match now {
-      :waiting => every car: Car {
-        if opens_for(place, was.guest, car, before, actions) { after.load(car) == 4 }
-      }
-      :riding(ride) =>
-        opens_for(place, was.guest, ride.car, before, actions) and ride.boarded == before.turn
-      :delivered(_, _) => false
-    }
-    :riding(ride) => {
-      gets_off =
-        actions[Int(ride.car)] is :open(_) | :unload and before.floor(ride.car) == was.guest.to
-      now == if gets_off { :delivered(ride, before.turn) } else { was.status }
-    }
-    :delivered(_, _) => now == was.status
-  }
-}
-
-// Says whether the guests who boarded did so in order of arrival, and filled the cars that opened
-// for them in order of first pick, going by the loads and scores in `before`. A promised guest
-// comes first for your car, and holds up nobody for a rival's.
-pub spec fn Atrium.boards_in_order(self, before: Atrium, actions: [Action; 3]) -> Bool {
-  @fares.size == before.fares.size and every j, was in before.fares {
-    if was.status is :waiting and @fares[j].status is :riding(ride) {
-      (every car: Car {
-        if opens_for(j, was.guest, car, before, actions) and before.picks_before(car, ride.car) {
-          @load(car) == 4
-        }
-      })
-        and every i in 0..@fares.size {
-          if before.fares[i].waits_at(was.guest.from, was.guest.direction())
-              and is_ahead(i, j, ride.car, before.promised_place()) {
-            @fares[i].status is :riding(ahead) and not before.picks_before(ride.car, ahead.car)
-          }
-        }
-    }
-  }
-}
-
-// Only your car opens for a guest whom you've promised.
-spec fn opens_for(
-  place: Int,
-  guest: Guest,
-  car: Car,
-  before: Atrium,
-  actions: [Action; 3],
-) -> Bool {
-  before.turn <= 60
-    and (car == :you or not before.is_promised(place))
-    and before.floor(car) == guest.from
-    and actions[Int(car)] == :open(if guest.to > guest.from { :up } else { :down })
-}
-
-// After the bell, each turn of duty brings a car closer to being empty.
-pub proof fn duty_pays_off(before: Atrium, after: Atrium, actions: [Action; 3], car: Car) {
-  require before.turn > 60,
-    after.carries_out(before, actions),
-    actions[Int(car)] == before.duty(car) or actions[Int(car)] == before.wind_down(car)
-  claim after.turns_owed(car) <= max(before.turns_owed(car) - 1, 0)
-
-  prove every i in 0..after.fares.size {
-    if after.fares[i].rides(car) { before.fares[i] == after.fares[i] }
-  }
-
-  prove after.load(car) <= before.load(car)
-
-  // Either the car lets a rider off,
-  prove if before.owes_stop(car) { after.load(car) < before.load(car) }
-
-  // or it uses up a floor.
-  prove if before.load(car) > 0 and not before.owes_stop(car) {
-    after.floors_ahead(car) < before.floors_ahead(car)
-  }
 }
