@@ -20,12 +20,18 @@ pub fn Atrium.tips(self, car: Car) -> Int {
   })
 }
 
-// Returns what this guest has paid this operator. That's their offer, less $1 for every three turns
-// that they waited, but at least $1.
+// Returns what the guest is offering on this turn. That's their first offer, less $1 for every
+// three turns that they've waited, but at least $1. The claims hold `Guest.tip` to this, so neither
+// may call the other.
+spec fn offer_on(turn: Int, guest: Guest) -> Int {
+  max(guest.offer - (turn - guest.arrives) / 3, 1)
+}
+
+// Returns what this guest has paid this operator.
 pub spec fn paid_to(car: Car, fare: Fare) -> Int {
   :delivered(ride, _) = fare.status else return 0
   if ride.car != car { return 0 }
-  max(fare.guest.offer - (ride.boarded - fare.guest.arrives) / 3, 1)
+  offer_on(ride.boarded, fare.guest)
 }
 
 // How a promise ended, and on which turn. The cost is all of its fees, which at worst are $1 for
@@ -69,7 +75,7 @@ pub spec fn Atrium.charges_for_turn(self, before: Atrium) -> Bool {
     return fare.status is :waiting and @has_same_promises(before) and charge == 1
   }
 
-  offer = max(fare.guest.offer - (before.turn - fare.guest.arrives) / 3, 1)
+  offer = offer_on(before.turn, fare.guest)
   ended = @settlements.last() else return false
   @promise is none
     and @settlements == before.settlements + [ended]
@@ -88,7 +94,7 @@ pub spec fn Atrium.has_given_up(self, before: Atrium) -> Bool {
   @promise is none
     and @settlements == before.settlements + [ended]
     and (ended.guest, ended.turn, ended.is_kept) == (guest, before.turn, false)
-    and charge == 1 + max(guest.offer - (before.turn - guest.arrives) / 3, 1)
+    and charge == 1 + offer_on(before.turn, guest)
 }
 
 // Returns what the operator's tips will come to once their riders are off, if nobody else boards.
@@ -98,7 +104,7 @@ pub spec fn Atrium.tips_expected(self, car: Car) -> Int {
 
 spec fn expected_by(car: Car, fare: Fare) -> Int {
   ride = ride_in(car, fare) else return 0
-  max(fare.guest.offer - (ride.boarded - fare.guest.arrives) / 3, 1)
+  offer_on(ride.boarded, fare.guest)
 }
 
 // Says whether the guests who have boarded this car are just those who had in `before`.
