@@ -98,10 +98,10 @@ fn take_on(edit fares: List<Fare>, stop: Stop, direction: Direction, promised: S
   claim fares.size == (old fares).size
   claim every i in 0..fares.size { may_board((old fares)[i], fares[i], stop, direction) }
   claim every car: Car {
-    load_of(fares, car) <= max(load_of(old fares, car), if car == stop.car { capacity } else { 0 })
+    load_of(fares, car) <= max(load_of(old fares, car), if car == stop.car { 4 } else { 0 })
   }
 
-  claim load_of(fares, stop.car) >= capacity or every i, fare in fares {
+  claim load_of(fares, stop.car) >= 4 or every i, fare in fares {
     not fare.waits_at(stop.floor, direction) or (stop.car != :you and promised == i)
   }
 
@@ -119,9 +119,9 @@ fn take_on(edit fares: List<Fare>, stop: Stop, direction: Direction, promised: S
 
   for at in 0..fares.size {
     invariant every i in 0..fares.size { may_board(before[i], fares[i], stop, direction) }
-    invariant room == capacity - load_of(fares, stop.car)
+    invariant room == 4 - load_of(fares, stop.car)
     invariant every car: Car {
-      load_of(fares, car) <= max(load_of(before, car), if car == stop.car { capacity } else { 0 })
+      load_of(fares, car) <= max(load_of(before, car), if car == stop.car { 4 } else { 0 })
     }
 
     invariant keeps_queue(before, fares, stop, direction, promised)

@@ -4,10 +4,10 @@ part actions, turns, promises, money
 
 import ./guests { Direction, Floor, Guest, Turn, lobby, top_floor }
 
+// Only code uses these two names. Claims and spec functions say 4 and 60 on purpose, so that a slip
+// here fails a proof, and doesn't change the rule along with the code.
 pub const capacity = 4
-
-// This is the last turn on which a guest may board.
-pub const bell = 60
+pub const bell = 60  // This is the last turn on which a guest may board.
 
 // A car goes by its operator's name.
 pub table Car | operator: Str {
@@ -63,8 +63,8 @@ pub spec fn Atrium.follows(self, before: Atrium) -> Bool {
 spec fn is_in_sequence(fare: Fare, now: Turn) -> Bool {
   match fare.status {
     :waiting => fare.guest.arrives <= now
-    :riding(ride) => fare.guest.arrives <= ride.boarded <= min(now, bell)
-    :delivered(ride, at) => fare.guest.arrives <= ride.boarded <= min(at, bell) and at <= now
+    :riding(ride) => fare.guest.arrives <= ride.boarded <= min(now, 60)
+    :delivered(ride, at) => fare.guest.arrives <= ride.boarded <= min(at, 60) and at <= now
   }
 }
 
@@ -129,7 +129,9 @@ pub spec fn Atrium.floors_ahead(self, car: Car) -> Int {
   0
 }
 
-// Returns the most turns that the car could need to deliver its riders, if nobody else boards.
+// Returns the most turns that the car could need to deliver its riders, if nobody else boards. At
+// worst that's 7 floors and a stop for each of 4 riders, which is the 11 in the claims about how
+// long a shift can go on after the bell.
 pub spec fn Atrium.turns_owed(self, car: Car) -> Int {
   claim 0 <= result <= 11
   claim (result == 0) == (@load(car) == 0)

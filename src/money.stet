@@ -41,7 +41,7 @@ pub type Cost = Int where 1 <= it <= bell + 15
 
 // Returns how the promise to this guest ends with this turn, or none if it still stands.
 fn settle(promise: Promise, fare: Fare, turn: Turn) -> Settlement? {
-  proved require promise.made <= turn <= bell and fare.guest.arrives <= turn
+  proved require promise.made <= turn <= 60 and fare.guest.arrives <= turn
 
   is_kept = fare.status is not :waiting
   if not is_kept and turn < promise.due { return none }

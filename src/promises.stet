@@ -37,7 +37,7 @@ pub fn Atrium.promised_guest(self) -> Guest? { @fares[try @promised_place()].gue
 // Promises the waiting guest of that name, in any case, and returns them. Otherwise it fails with a
 // PromiseRefusal.
 pub fn Atrium.make_promise(edit self, name: Str) -> Guest {
-  proved require @turn <= bell
+  proved require @turn <= 60
   claim succeeds == (old @promise is none and any fare in old @fares { is_waiting_as(fare, name) })
   claim if fails { identical(self, old self) } else { @adds_promise(old self) }
   claim if succeeds {

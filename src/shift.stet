@@ -96,6 +96,7 @@ pub fn Shift.wind_down(edit self) {
 }
 
 // Returns the most turns that the shift could still last, if your car winds down after the bell.
+// `Atrium.turns_owed` explains the 11.
 pub spec fn Shift.turns_left(self) -> Int {
   if @atrium.turn <= 60 { return 61 - @atrium.turn + 11 }
   max(@atrium.turns_owed(:you), max(@atrium.turns_owed(:otis), @atrium.turns_owed(:vera)))
