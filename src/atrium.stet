@@ -116,6 +116,14 @@ pub fn Atrium.heading(self, car: Car) -> Direction? {
   rider.guest.direction()
 }
 
+// Returns the direction that leads from the car to another floor.
+pub fn Atrium.way_to(self, car: Car, floor: Floor) -> Direction {
+  proved require floor != @floor(car)
+  claim (floor - @floor(car)) * result.step > 0
+
+  if floor > @floor(car) { :up } else { :down }
+}
+
 // Returns the most floors that the car's riders could still need it to go.
 pub spec fn Atrium.floors_ahead(self, car: Car) -> Int {
   if any fare in @fares { fare.rides(car) and fare.guest.to > @floor(car) } {

@@ -72,7 +72,7 @@ fn next_step(atrium: Atrium, has_arrived: Bool) -> Action {
 
   if way_to_keep_promise(atrium) is some(direction) { return :open(direction) }
   if atrium.promised_guest() is some(guest) and atrium.heading(:you) is none {
-    toward: Direction = if guest.from > atrium.floor(:you) { :up } else { :down }
+    toward = atrium.way_to(:you, guest.from)
     return if atrium.owes_stop(:you) { :open(toward) } else { :move(toward) }
   }
 

@@ -194,9 +194,8 @@ fn travel(edit shift: Shift, destination: Floor) -> Bool {
     }
   }
 
-  here = shift.atrium.floor(:you)
-  if here == destination { return false }
-  shift.play(:move(if destination > here { :up } else { :down })) catch refusal {
+  if shift.atrium.floor(:you) == destination { return false }
+  shift.play(:move(shift.atrium.way_to(:you, destination))) catch refusal {
     Console.print(commands.explain(refusal))
     return false
   }

@@ -44,7 +44,7 @@ pub fn choose(atrium: Atrium, car: Car, style: Style) -> Action {
     return atrium.duty(car)
   }
 
-  :move(if atrium.floor(car) < resting_floor { :up } else { :down })
+  :move(atrium.way_to(car, resting_floor))
 }
 
 // Returns none if no pickup is worth the time that it would take.

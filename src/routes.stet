@@ -32,7 +32,7 @@ pub fn step_toward(atrium: Atrium, car: Car, call: Call) -> Action {
 
   if can_answer(atrium, car, call) { return :open(call.direction) }
   if atrium.load(car) > 0 { return atrium.duty(car) }
-  :move(if call.floor > atrium.floor(car) { :up } else { :down })
+  :move(atrium.way_to(car, call.floor))
 }
 
 // Drives the car until it has opened for the call, and returns the turn on which it did.
