@@ -117,9 +117,7 @@ fn play(seed: Int) {
           continue
         }
         :quit => {
-          Console.print("You clock off. Your car finishes its stops, and the rivals work on.")
-          finish(edit shift)
-          show_broken_promise(before, shift.atrium)
+          clock_off(edit shift)
           break
         }
       }
@@ -130,6 +128,21 @@ fn play(seed: Int) {
   }
 
   Console.print("\n{report.write(shift.atrium)}")
+}
+
+// The turns after quitting aren't shown, but a promise that the first of them broke is still news.
+// Keep this a function of its own, with these claims. When its printing is written inside `play`,
+// the prover doesn't reliably carry what `finish` claims through to the report.
+fn clock_off(edit shift: Shift) {
+  claim shift.is_over() and shift.guest_count() == (old shift).guest_count()
+  claim shift.atrium.turn <= (old shift).atrium.turn + (old shift).turns_left()
+  claim shift.atrium.has_same_guests((old shift).atrium, :you)
+  claim shift.atrium.has_given_up((old shift).atrium)
+
+  Console.print("You clock off. Your car finishes its stops, and the rivals work on.")
+  turn = shift.atrium.turn
+  finish(edit shift)
+  if news.promise_end(shift.atrium, turn) is some(line) { Console.print(line) }
 }
 
 // Plays out the shift, with the player's car only delivering its riders.
@@ -288,11 +301,4 @@ fn show(before: Atrium, atrium: Atrium) {
   Console.print("")
   for line in news.last_turn(before, atrium) { Console.print(line) }
   Console.print(shafts.draw(atrium))
-}
-
-// The turns after quitting aren't shown, but a promise that they broke is still news.
-fn show_broken_promise(before: Atrium, atrium: Atrium) {
-  for ended in atrium.settlements[before.settlements.size..] {
-    Console.print(news.promise_end(ended))
-  }
 }

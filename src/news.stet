@@ -8,7 +8,7 @@ pub fn last_turn(before: Atrium, atrium: Atrium) -> List<Text> {
   for car in Car.all {
     if deliveries(atrium, car) is some(line) { lines.push(line) }
     if pickups(before, atrium, car) is some(line) { lines.push(line) }
-    if just_settled(atrium, car) is some(ended) { lines.push(promise_end(ended)) }
+    if car == :you and promise_end(atrium, atrium.turn - 1) is some(line) { lines.push(line) }
   }
 
   newcomers = atrium.fares.filter(fare => fare.guest.arrives == atrium.turn)
@@ -24,7 +24,9 @@ pub fn last_turn(before: Atrium, atrium: Atrium) -> List<Text> {
   lines
 }
 
-pub fn promise_end(ended: Settlement) -> Text {
+// Returns the line about a promise that ended with this turn, if none has ended since.
+pub fn promise_end(atrium: Atrium, turn: Int) -> Text? {
+  ended = try settled_on(atrium, turn)
   outcome = if ended.is_kept { "kept" } else { "broken" }
   "Promise to {ended.guest.name} {outcome}, for ${ended.cost}."
 }
@@ -46,7 +48,8 @@ fn pickups(before: Atrium, atrium: Atrium, car: Car) -> Text? {
 
   first = try boarded.first()
   names = boarded.map(fare => "{fare.guest.name}").join(", ")
-  keeps_promise = just_settled(atrium, car) is some(ended) and ended.is_kept
+  keeps_promise =
+    car == :you and settled_on(atrium, atrium.turn - 1) is some(ended) and ended.is_kept
   beaten = if keeps_promise { none } else { runner_up(before, atrium, car, first.guest) }
   match beaten {
     none => "{car.operator} picked up {names}."
@@ -55,10 +58,9 @@ fn pickups(before: Atrium, atrium: Atrium, car: Car) -> Text? {
   }
 }
 
-// Returns the operator's promise if it ended on the turn that has just been played.
-fn just_settled(atrium: Atrium, car: Car) -> Settlement? {
+fn settled_on(atrium: Atrium, turn: Int) -> Settlement? {
   ended = try atrium.settlements.last()
-  if car == :you and ended.turn == atrium.turn - 1 { ended } else { none }
+  if ended.turn == turn { ended } else { none }
 }
 
 // Returns another car that's within a floor of where the guest boarded, and could have had them.
