@@ -1,7 +1,5 @@
-import random
 import ./guests { Floor, Guest }
-import ./scenes { drive, guest, scene }
-import ./shift { Shift }
+import ./scenes { arriving, drive, guest, scene }
 
 test "a command can be short or long, in any case" {
   atrium = scene([4, 1, 8], [])
@@ -68,31 +66,6 @@ test "a bare open follows the riders, or else the first guest in the queue" {
   expect parse("", atrium) == :play(:move(:up))
 }
 
-test "the prompt offers only what's legal and useful" {
-  var atrium = scene([4, 1, 8], [guest("Ada", 4, 1), guest("Bo", 4, 5)])
-  expect prompt(atrium) == "Your move (u up, d down, ou open going up, od open going down, w wait):"
-
-  drive(edit atrium, :you, [:open(:up)])
-  expect prompt(atrium) == "Your move (u up, w wait):"
-
-  drive(edit atrium, :you, [:move(:up)])
-  expect prompt(atrium) == "Your move (o open, w wait):"
-}
-
-test "the prompt doesn't offer to open a full car" {
-  var atrium = scene([4, 1, 8], List.filled(5, guest("Ada", 4, 6)))
-  drive(edit atrium, :you, [:open(:up)])
-  expect prompt(atrium) == "Your move (u up, w wait):"
-}
-
-// Returns the position in which you've carried these riders a floor, to where the others wait.
-fn arriving(riders: [Guest], waiting: [Guest]) -> Atrium {
-  direction = riders[0].direction()
-  var atrium = scene([riders[0].from, 1, 8], riders + waiting)
-  drive(edit atrium, :you, [:open(direction), :move(direction)])
-  atrium
-}
-
 test "Enter takes your empty car toward a promised guest, and a bare open ignores them" {
   (floor, direction) = each((1, Direction.down), (8, Direction.up))
   var atrium = scene([4, 1, 8], [guest("Ada", 4, 2), guest("Bo", floor, 5)])
@@ -112,7 +85,7 @@ test "on a promised guest's floor, Enter and a bare open go their way if you can
   unpromised = atrium
   _ = atrium.make_promise("Dev")
   expect parse(each("", "o"), atrium) == :play(:open(:up))
-  expect prompt(atrium) == prompt(unpromised)
+  expect prompt.write(atrium) == prompt.write(unpromised)
 }
 
 test "a promise doesn't steer a car that's full, committed the other way, or busy elsewhere" {
@@ -128,7 +101,7 @@ test "a promise doesn't steer a car that's full, committed the other way, or bus
   _ = atrium.make_promise(name)
   line = each("", "o")
   expect parse(line, atrium) == parse(line, unpromised)
-  expect prompt(atrium) == prompt(unpromised)
+  expect prompt.write(atrium) == prompt.write(unpromised)
 }
 
 test "as your last riders get off, Enter opens toward a promised guest, and a bare open doesn't" {
@@ -142,7 +115,7 @@ test "as your last riders get off, Enter opens toward a promised guest, and a ba
   _ = atrium.make_promise("Eli")
   expect parse("", atrium, has_arrived: each(false, true)) == :play(:open(direction))
   expect parse("o", atrium) == parse("o", unpromised)
-  expect prompt(atrium) == prompt(unpromised)
+  expect prompt.write(atrium) == prompt.write(unpromised)
 }
 
 test "at the end of a trip, Enter does what a bare open does if the prompt offers to open" {
@@ -157,7 +130,7 @@ test "at the end of a trip, Enter does what a bare open does if the prompt offer
     (arriving(List.filled(4, guest("Ada", 4, 8)), [going_up]), Action.move(:up)),
   )
   expect parse("", atrium, has_arrived: true) == :play(action)
-  expect prompt(atrium).contains(" open") == (parse("o", atrium) == :play(action))
+  expect prompt.write(atrium).contains(" open") == (parse("o", atrium) == :play(action))
 }
 
 test "while a promise stands, Enter at the end of a trip doesn't open for another guest" {
@@ -168,57 +141,6 @@ test "while a promise stands, Enter at the end of a trip doesn't open for anothe
   )
   var atrium = copy start
   _ = atrium.make_promise("Eli")
-  expect prompt(atrium).contains("o open")
+  expect prompt.write(atrium).contains("o open")
   expect parse("", atrium, has_arrived: true) == :play(action)
-}
-
-test "the prompt offers to let off only, as the last riders get off beside a one-way queue" {
-  (from, here, to, keys) = each(
-    (4, 5, 2, "ou"),
-    (4, 5, 7, "od"),
-    (6, 5, 2, "ou"),
-    (6, 5, 7, "od"),
-    (2, 1, 7, "od"),
-    (7, 8, 2, "ou"),
-  )
-  riders = List.filled(each(1, 4), guest("Ada", from, here))
-  atrium = arriving(riders, List.filled(each(1, 2), guest("Bo", here, to)))
-  expect prompt(atrium) == "Your move (o open, {keys} let off only, w wait):"
-}
-
-test "the prompt doesn't offer it with a rider going on, a two-way queue or an empty car" {
-  (last, onward) = (guest("Ada", 4, 5), guest("Bo", 4, 8))
-  (going_up, going_down) = (guest("Cy", 5, 8), guest("Dev", 5, 1))
-  expect prompt(arriving([last, onward], [each(going_up, going_down)]))
-    == "Your move (o open, w wait):"
-  expect prompt(arriving([last], [going_up, going_down]))
-    == "Your move (ou open going up, od open going down, w wait):"
-  expect prompt(scene([5, 1, 8], [going_up])) == "Your move (u up, d down, o open, w wait):"
-}
-
-// The player types only what's offered, and tries each of the other offers on a copy.
-test "every move that the prompt offers is legal, and letting off only takes nobody on" {
-  var times_offered = 0
-  for seed in 0..12 {
-    var shift = Shift.new(guests.stream(seed)), rng = random.new(seed)
-    while shift.atrium.is_boarding() and not shift.is_over() {
-      line = prompt(shift.atrium)
-      var outcomes = List<Shift>()
-      for choice in line.trim_prefix("Your move (").trim_suffix("):").split_text(", ") {
-        some(:play(action)) = parse(choice.cut(' ').0, shift.atrium) else panic("not a move")
-        var tried = copy shift
-        expect tried.play(action) succeeds
-        if choice.ends_with("let off only") {
-          expect shift.atrium.load(:you) > 0 and tried.atrium.load(:you) == 0
-          times_offered += 1
-        }
-
-        outcomes.push(tried)
-      }
-
-      shift = outcomes[rng.below(outcomes.size)]
-    }
-  }
-
-  expect times_offered >= 5
 }

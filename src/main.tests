@@ -6,6 +6,7 @@
 // - readme.tests has the examples in README.md.
 import server/scenarios { becomes_true, run_command, start_command }
 import ./atrium { Action }
+import ./prompt
 import ./rivals
 
 pub fn with_game(scene: fn()) { scenarios.run(main, autostart: false, scene) }
@@ -76,7 +77,7 @@ test "the program plays the seed's guests and the typed moves, and shows every t
 
     action = rivals.choose(shift.atrium, :you, :steady)
     if shift.atrium.turn <= 60 {
-      expected.add("{commands.prompt(shift.atrium)}\n")
+      expected.add("{prompt.write(shift.atrium)}\n")
       input.add("{typed(action)}\n")
     }
 
@@ -148,10 +149,10 @@ test "a promise and its refusals are each answered with the prompt again, on the
     "You've already promised Ida.",
     "You've already promised Ida.",
   ]
-  prompt = "\nYour move (u up, d down, w wait):\n"
+  again = "\nYour move (u up, d down, w wait):\n"
   with_game(() => {
     output = transcript(1, "p\np Jo\np Bob\nPROMISE ida\np Ned\np Bob\n")
-    expect output.contains("|{prompt}{answers.join(prompt)}{prompt}You clock off.")
+    expect output.contains("|{again}{answers.join(again)}{again}You clock off.")
     expect output.count("\nTurn ") == 1
     expect output.contains("\nYou         $0    $8    -$8       0")
   })

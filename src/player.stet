@@ -3,6 +3,7 @@ import io
 import ./atrium { Action, Atrium }
 import ./commands
 import ./guests { Floor }
+import ./prompt
 import ./shift { Shift }
 
 // A turn that was part of a trip has the floor that you typed. That's all there is to know about a
@@ -24,7 +25,7 @@ pub fn take_turn(edit shift: Shift, edit input: io.Reader, trip: Floor?) -> Outc
   // for a move while it can go on, and it doesn't start again once you have been.
   claim before travel(position, destination) {
     position.atrium.turn <= 60
-      and if commands.prompt called {
+      and if prompt.write called {
         last commands.parse returned some(:trip(typed)) and typed == destination
       } else {
         trip == destination
@@ -86,7 +87,7 @@ fn ask(edit shift: Shift, edit input: io.Reader, trip: Floor?) -> Outcome {
       identical(shift, old shift)
     }
 
-    Console.print(commands.prompt(shift.atrium))
+    Console.print(prompt.write(shift.atrium))
     line = input.read_line() else return :quit
     if obey(edit shift, line, trip) is some(outcome) { return outcome }
   }
@@ -163,7 +164,7 @@ fn promise(edit shift: Shift, name: Str) {
   proved require shift.atrium.turn <= 60
 
   guest = shift.make_promise(name) catch refusal {
-    Console.print(commands.explain_promise(refusal))
+    Console.print(prompt.explain_promise(refusal))
     return
   }
 
@@ -173,7 +174,7 @@ fn promise(edit shift: Shift, name: Str) {
 // Plays the turn, or else says why the action is refused and returns false.
 fn try_action(edit shift: Shift, action: Action) -> Bool {
   shift.play(action) catch refusal {
-    Console.print(commands.explain(refusal))
+    Console.print(prompt.explain(refusal))
     return false
   }
 

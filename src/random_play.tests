@@ -6,6 +6,7 @@ import ./atrium { Action, Atrium }
 import ./commands
 import ./guests { Floor }
 import ./main { transcript, typed, with_game, without_prompts }
+import ./prompt
 import ./shift { Shift }
 
 // A line, and the input that does the same with no floor number and no Enter.
@@ -76,7 +77,7 @@ fn Model.travel(edit self, floor: Floor) -> Step {
 fn Model.enter(edit self) -> Step {
   opens_on_arrival = @arrived_on == @shift.atrium.turn
     and @shift.atrium.promise is none
-    and commands.prompt(@shift.atrium).contains(" open")
+    and prompt.write(@shift.atrium).contains(" open")
   some(:play(action)) =
     commands.parse(if opens_on_arrival { "o" } else { "" }, @shift.atrium) else panic("not a move")
   @shift.play(action)

@@ -22,6 +22,14 @@ pub fn drive(edit atrium: Atrium, car: Car, actions: [Action]) {
   }
 }
 
+// Returns the position in which you've carried these riders a floor, to where the others wait.
+pub fn arriving(riders: [Guest], waiting: [Guest]) -> Atrium {
+  direction = riders[0].direction()
+  var atrium = scene([riders[0].from, 1, 8], riders + waiting)
+  drive(edit atrium, :you, [:open(direction), :move(direction)])
+  atrium
+}
+
 pub fn riders(atrium: Atrium, car: Car) -> Text {
   atrium.fares.filter(fare => fare.rides(car)).map(fare => "{fare.guest.name}").join(" ")
 }
