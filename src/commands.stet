@@ -1,9 +1,8 @@
-// What the player can type, and what they're told about it.
-import ./atrium { Action, Atrium }
-import ./guests { Direction, Floor }
-import ./prompt
+// What the player can type, and the help that lists it.
+import ./guests { Floor }
+import ./steering { Move }
 
-pub type Command = play(Action) | trip(Floor) | promise(name: Text) | help | quit
+pub type Command = play(Move) | trip(Floor) | promise(name: Text) | help | quit
 
 pub const help = """
   Beat Otis and Vera on tips less fees. All three cars act at once, each turn.
@@ -22,12 +21,8 @@ pub const help = """
   You can't reverse on a rider or skip their stop. Nobody boards after turn 60.
   """
 
-// The atrium settles what a bare "open" or an empty line means. An empty line also goes by whether
-// the last turn brought a trip to its floor.
-pub fn parse(line: [u8], atrium: Atrium, has_arrived: Bool = false) -> Command? {
-  // Until the player quits, their doors take on guests as anyone's do.
-  claim result != some(:play(:unload))
-
+// Returns none if the line isn't a command.
+pub fn parse(line: [u8]) -> Command? {
   text = (try line.utf8()).lower_ascii()
   words = text.words().list()
   if words is ["p" | "promise", _, ..] { return :promise(words[1..].join(" ")) }
@@ -36,91 +31,15 @@ pub fn parse(line: [u8], atrium: Atrium, has_arrived: Bool = false) -> Command? 
   }
 
   match words.join("") {
-    "u" | "up" => :play(:move(:up))
-    "d" | "down" => :play(:move(:down))
-    "o" | "open" => :play(:open(way_to_keep_promise(atrium) else atrium.door_direction(:you)))
-    "ou" | "openup" => :play(:open(:up))
-    "od" | "opendown" => :play(:open(:down))
+    "u" | "up" => :play(:go(:up))
+    "d" | "down" => :play(:go(:down))
+    "o" | "open" => :play(:open)
+    "ou" | "openup" => :play(:open_for(:up))
+    "od" | "opendown" => :play(:open_for(:down))
     "w" | "wait" => :play(:wait)
-    "" => :play(next_step(atrium, has_arrived))
+    "" => :play(:carry_on)
     "h" | "help" | "?" => :help
     "q" | "quit" => :quit
     else => none
-  }
-}
-
-// Returns your promised guest's direction, if you're on their floor and can take them.
-fn way_to_keep_promise(atrium: Atrium) -> Direction? {
-  guest = try atrium.promised_guest()
-  is_here = guest.from == atrium.floor(:you)
-  if is_here and atrium.can_take_on(:you, guest.direction()) { guest.direction() } else { none }
-}
-
-// Returns what Enter does. Riders come before fetching a promised guest from another floor, but
-// the car turns toward that floor as the last of them get off.
-fn next_step(atrium: Atrium, has_arrived: Bool) -> Action {
-  claim atrium.allows(:you, result) and result != :unload
-
-  // With no promise, it's your duty, unless a trip has just brought you to a guest who could board.
-  claim if atrium.promise is none {
-    result
-      == if has_arrived and could_board(atrium) {
-        :open(atrium.door_direction(:you))
-      } else {
-        atrium.duty(:you)
-      }
-  }
-
-  if way_to_keep_promise(atrium) is some(direction) { return :open(direction) }
-  if atrium.promised_guest() is some(guest) and atrium.heading(:you) is none {
-    toward = atrium.way_to(:you, guest.from)
-    return if atrium.owes_stop(:you) { :open(toward) } else { :move(toward) }
-  }
-
-  if has_arrived and atrium.promise is none and not prompt.ways_to_board(atrium).is_empty() {
-    return :open(atrium.door_direction(:you))
-  }
-
-  atrium.duty(:you)
-}
-
-// Says whether somebody on your floor is going a way that you may open for, and there'd be room.
-spec fn could_board(atrium: Atrium) -> Bool {
-  here = atrium.floor(:you)
-  atrium.fares.count(fare => fare.rides(:you) and fare.guest.to != here) < 4
-    and any fare in atrium.fares {
-      fare.status is :waiting
-        and fare.guest.from == here
-        and atrium.allows(:you, :open(fare.guest.direction()))
-    }
-}
-
-// When Enter lets your last riders off and your promised guest is on another floor, it takes on
-// nobody who's going away from that floor, whatever the rivals do on that turn. Those who are going
-// toward it are left only if the car is full.
-pub proof fn enter_heads_for_promise(
-  before: Atrium,
-  after: Atrium,
-  actions: [Action; 3],
-  has_arrived: Bool,
-) {
-  spec here = before.floor(:you)
-  spec there = before.promised_guest()?.from else here
-
-  require there != here and before.load(:you) > 0
-  require every fare in before.fares {
-    if fare.rides(:you) { fare.guest.to == here }
-  }
-
-  require actions[0] == next_step(before, has_arrived) and after.carries_out(before, actions)
-
-  claim every fare in after.fares {
-    if fare.rides(:you) {
-      (fare.guest.to > here and there > here) or (fare.guest.to < here and there < here)
-    }
-  }
-
-  claim after.load(:you) == 4 or every fare in after.fares {
-    not fare.waits_at(here, if there > here { :up } else { :down })
   }
 }

@@ -5,6 +5,7 @@ import ./commands
 import ./guests { Floor }
 import ./prompt
 import ./shift { Shift }
+import ./steering
 
 // A turn that was part of a trip has the floor that you typed. That's all there is to know about a
 // trip: it has arrived if your car is on that floor, and otherwise it has yet to go on.
@@ -119,17 +120,13 @@ fn obey(edit shift: Shift, line: [u8], trip: Floor?) -> Outcome? {
 
   claim tells_of_trip(result)
 
-  // The line is read in the position that it was typed for.
-  claim before commands.parse(_, atrium, arrived) {
-    identical(atrium, (old shift).atrium) and arrived == (trip == atrium.floor(:you))
-  }
-
-  // The only move, promise or trip that's ever tried is the one that was typed.
+  // The only move, promise or trip that's ever tried is the one that was typed, in the position
+  // that it was typed for.
   claim before Shift.play(position, action) {
     identical(position, old shift)
       and last commands.parse returned some(command)
       and match command {
-        :play(typed) => action == typed
+        :play(typed) => action == steering.action_for(typed, position.atrium, trip)
         :trip(floor) =>
           action == :move(if floor > position.atrium.floor(:you) { :up } else { :down })
         else => false
@@ -146,7 +143,7 @@ fn obey(edit shift: Shift, line: [u8], trip: Floor?) -> Outcome? {
       and typed == floor
   }
 
-  match commands.parse(line, shift.atrium, trip == shift.atrium.floor(:you)) {
+  match commands.parse(line) {
     none => Console.print("That isn't a command. Type h for help.")
     some(:help) => Console.print(commands.help)
     some(:quit) => return :quit
@@ -154,7 +151,10 @@ fn obey(edit shift: Shift, line: [u8], trip: Floor?) -> Outcome? {
     some(:trip(floor)) if floor == shift.atrium.floor(:you) =>
       Console.print("You're already on floor {floor}.")
     some(:trip(floor)) => if travel(edit shift, floor) { return :played(floor) }
-    some(:play(action)) => if try_action(edit shift, action) { return :played(none) }
+    some(:play(move)) => {
+      action = steering.action_for(move, shift.atrium, trip)
+      if try_action(edit shift, action) { return :played(none) }
+    }
   }
 
   none

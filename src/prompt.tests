@@ -1,7 +1,7 @@
 import random
-import ./commands
 import ./scenes { arriving, drive, guest, scene }
 import ./shift { Shift }
+import ./steering { action_of }
 
 test "the prompt offers only what's legal and useful" {
   var atrium = scene([4, 1, 8], [guest("Ada", 4, 1), guest("Bo", 4, 5)])
@@ -53,8 +53,7 @@ test "every move that the prompt offers is legal, and letting off only takes nob
       line = write(shift.atrium)
       var outcomes = List<Shift>()
       for choice in line.trim_prefix("Your move (").trim_suffix("):").split_text(", ") {
-        some(:play(action)) =
-          commands.parse(choice.cut(' ').0, shift.atrium) else panic("not a move")
+        action = action_of(choice.cut(' ').0, shift.atrium)
         var tried = copy shift
         expect tried.play(action) succeeds
         if choice.ends_with("let off only") {

@@ -8,6 +8,7 @@ import ./guests { Floor }
 import ./main { transcript, typed, with_game, without_prompts }
 import ./prompt
 import ./shift { Shift }
+import ./steering { action_of }
 
 // A line, and the input that does the same with no floor number and no Enter.
 data Step {
@@ -78,16 +79,15 @@ fn Model.enter(edit self) -> Step {
   opens_on_arrival = @arrived_on == @shift.atrium.turn
     and @shift.atrium.promise is none
     and prompt.write(@shift.atrium).contains(" open")
-  some(:play(action)) =
-    commands.parse(if opens_on_arrival { "o" } else { "" }, @shift.atrium) else panic("not a move")
+  action = action_of(if opens_on_arrival { "o" } else { "" }, @shift.atrium)
   @shift.play(action)
   Step { line: "", spelled_out: "{typed(action)}\n", opens_on_arrival }
 }
 
 // Help, a mistake and a refusal leave the shift as it was.
 fn Model.obey(edit self, line: Str) -> Step {
-  match commands.parse(line, @shift.atrium) {
-    some(:play(action)) => @shift.play(action) catch _ {}
+  match commands.parse(line) {
+    some(:play(_)) => @shift.play(action_of(line, @shift.atrium)) catch _ {}
     some(:promise(name)) => {
       _ = @shift.make_promise(name) catch _ {}
     }

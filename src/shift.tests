@@ -1,7 +1,7 @@
 import random
-import ./commands
 import ./guests
 import ./scenes { guest, riders }
+import ./steering { action_of }
 
 const actions: List<Action> = [:move(:up), :move(:down), :open(:up), :open(:down), :wait]
 
@@ -234,9 +234,7 @@ test "in random play, a promised guest boards no other car, and you pay exactly 
     if turn >= last_turn {
       shift.wind_down()
     } else {
-      some(:play(action)) =
-        commands.parse(["", "", "o", "w"][rng.below(4)], shift.atrium) else panic("not a move")
-      shift.play(action)
+      shift.play(action_of(["", "", "o", "w"][rng.below(4)], shift.atrium))
     }
 
     if promised is some(at) {
