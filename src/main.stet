@@ -24,8 +24,8 @@ fn main() -> u8 {
 }
 
 fn play(seed: Int) {
-  // Whatever is typed, turns are shown one after another, for at most 11 turns past the bell. The
-  // report comes once everyone who could be delivered has been.
+  // Whatever is typed, turns are shown one after another, for at most 11 turns past the bell (see
+  // `Atrium.turns_owed`). The report comes once everyone who could be delivered has been.
   claim before show(_, atrium) {
     atrium.turn == show.calls.size + 1 and atrium.turn <= 61 + 11
   }

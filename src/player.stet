@@ -34,7 +34,6 @@ pub fn take_turn(edit shift: Shift, edit input: io.Reader, trip: Floor?) -> Outc
   }
 
   claim before ask(position, _, given) { identical(position, old shift) and given == trip }
-
   claim before ask(position) {
     if trip is some(destination) { not can_travel(position.atrium, destination) }
   }
@@ -68,6 +67,10 @@ fn ask(edit shift: Shift, edit input: io.Reader, trip: Floor?) -> Outcome {
   }
 
   claim if succeeds { tells_of_trip(result) }
+
+  // No move or promise is made but by a line.
+  claim never uses Shift.play except [obey]
+  claim never uses Shift.make_promise except [obey]
 
   // Each line finds the position as the one before left it, and the trip as it was.
   claim before obey(position, _, given) {

@@ -10,6 +10,7 @@ pub type Move = go(Direction) | open | open_for(Direction) | wait | carry_on
 pub fn action_for(move: Move, atrium: Atrium, trip: Floor?) -> Action {
   // Until the player quits, their doors take on guests as anyone's do.
   claim result != :unload
+  claim if move is :carry_on { result == next_step(atrium, trip) }
 
   match move {
     :go(direction) => :move(direction)
