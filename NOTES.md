@@ -22,34 +22,25 @@ None.
 16. The same seed and the same moves give the same shift.
 
 ## Other rules
-- A shift has 36 guests. Four are there at the start, and the rest arrive on turns 2 to 57.
-- Half of all guests start or end on floor 1. One guest in six offers $11 to $15, and the others $2 to $7, however far they're going.
+- Half of all guests start or end on floor 1. One guest in six is a big tipper, who offers $11 to $15, however far they're going.
 - You start on floor 4, Otis on 1 and Vera on 8.
-- The bell ends boarding, even if guests are left waiting, as somebody is in most shifts.
-- An operator can't turn a guest away. Until the bell, open doors take everyone who's going the car's way, as far as there's room. The only exceptions are your car after you quit, and a rival's car with a guest whom you've promised.
-- First pick goes to the emptier car, then to the lower score, then to You, Otis and Vera. "The emptier car" goes by the loads that are shown at the start of the turn, before anyone gets off.
-- Guests board in the order that they arrived, except for one whom you've promised. That guest boards your car first, and the others board a rival's past them.
-- With no rider who needs to go farther, `o` opens for the direction of whoever has waited longest on that floor. So does Enter, when it lets the last rider off. In an empty car, Enter waits, unless it opens at the end of a trip. A promise comes before all of these, where README.md says that it steers your car.
-- The prompt offers "let off only" when your car has riders, they all get off here, and the guests who are waiting here all go the same way. That includes floors 1 and 8. The rivals never use that move.
-- Waiting, or opening for nobody, is always allowed and uses the turn. Help, promises and unknown commands don't.
+- Waiting, or opening for nobody, is always allowed and uses the turn.
 - Commands may be spelled out (`up`, `open down`), in any case.
 - A floor is a single digit, with any spaces or tabs around it. So `0`, `9`, `07`, `12`, `+5` and `1 2` aren't commands.
-- A trip that a rider stops prints the refusal that `u` or `d` would get there, and then the prompt. The refusal uses no turn. If the bell rings as the car reaches that rider's floor, neither is printed.
+- A trip that a rider stops prints the refusal that `u` or `d` would get there, and then the prompt. If the bell rings as the car reaches that rider's floor, neither is printed.
 - Your own floor gets `You're already on floor 4.`, even if a rider wants to get off there.
 - `p` or `promise` needs a space before the name, and all the rest of the line is the name. So `pjo` and `promise` aren't commands, and `p Jo Max` names nobody.
 - While a promise stands, another is refused with `You've already promised Jo.`, whatever the name. Otherwise a name that's unknown, yet to arrive, riding or delivered gets `Nobody of that name is waiting.`
 - A promise that can't be kept is accepted, like any other poor move.
-- When the rivals predict first pick, they count only the fees of promises that have ended. The real first pick counts every fee, so a rival can expect to win a tie and lose it.
-- A promise stands all through the turn on which you quit, so that turn costs $1 and no rival can take the guest on it. The news of its breaking comes straight after the line that begins `You clock off.`
-- The news of a promise's end comes after your other news and before Otis's, and gives all that it cost.
-- From the turn on which you quit, or the input ends, your car delivers its riders and takes on nobody, even guests who are going its way. They stay in their queue. Once it's empty, it stays where it is. Those turns aren't printed, apart from the news of a broken promise. The report follows, and the exit code is 0.
-- The rivals aren't told that you've quit, so they go on planning as if your car might take guests.
-- A shift ends before the bell if every guest has been delivered.
+- A promise stands all through the turn on which you quit, so no rival can take the guest on that turn.
+- The turns after you quit aren't printed. The news of a broken promise comes straight after the line that begins `You clock off.` The report follows, and the exit code is 0.
+- On any other turn, the news of a promise's end comes after your other news and before Otis's.
 - A wait runs from arriving to boarding, or to the bell for a guest who's left waiting.
-- Operators with equal scores tie.
 - In the score line, each name and "Waiting" starts in the same column whatever the scores.
 - A pickup is called a snatch if, at the end of that turn, another car with room is within a floor, and isn't committed the other way or to going on away from that floor. It pays nothing extra. A pickup that includes a promised guest is never called one, and lists its names in order of arrival like any other.
 - A car doesn't count for a snatch if it left the guests' floor on that turn, or if that turn's number, plus the floors that it was away at the start of the turn, is over 60. Stops that it owes aren't counted. If both other cars count, the news names the first of You, Otis and Vera.
+- When the rivals predict first pick, they count only the fees of promises that have ended. The real first pick counts every fee, so a rival can expect to win a tie and lose it.
+- The rivals aren't told that you've quit, so they go on planning as if your car might take guests.
 - A rival who has set out for a guest keeps going until their doors open, unless a guest arrives, another car acts or they hear of a promise.
 - A rival may open for guests whom the other rival gets, even on turn 60.
 - Vera counts a tip as half as much again if she can beat you to the guest, and has at most three turns to do it in.
