@@ -83,8 +83,10 @@ fn ask(edit shift: Shift, edit input: io.Reader, trip: Floor?) -> Outcome {
   }
 
   loop {
+    // The lines so far have played no turn, by a move or by a trip.
     invariant only_promises(old shift, shift)
     invariant not travel returned true
+
     invariant if obey called {
       last obey(left) returned none and identical(shift, left)
     } else {
